@@ -1,0 +1,63 @@
+// What a record holds. It's generic in the type of its links, so staging's content and production's
+// are different types, and one can't be stored as the other.
+import json { Json }
+
+const staging_prefix = "stg_"
+const id_digits = 32  // as many as `Tx.new_id` gives
+
+pub type StagingId = distinct Text
+  where has_id_form(Str(it), staging_prefix), "must be a staging id"
+
+pub fn new_staging_id(digits: Str) -> StagingId { StagingId("{staging_prefix}{digits}") }
+
+fn has_id_form(text: Str, prefix: Str) -> Bool {
+  text.strip_prefix(prefix) is some(digits) and digits.size == id_digits and starts_with_id(digits)
+}
+
+fn starts_with_id(text: Str) -> Bool {
+  text.size >= id_digits and text.bytes[..id_digits].all(byte => byte is '0'..='9' | 'a'..='f')
+}
+
+fn mentions_staging_id(text: Str) -> Bool {
+  (_, rest) = text.cut_text(staging_prefix)
+  rest is some(after) and after.split_text(staging_prefix).any(part => starts_with_id(part))
+}
+
+// Only links are translated, so an id that was pasted into a URL would go live as it is.
+pub type Prose = Text where not mentions_staging_id(it), "can't hold a staging id, so use a link"
+
+pub type FieldName = Prose where 1 <= it.size <= 100, "must be a name of 1 to 100 bytes"
+
+pub type Kind = page | form | menu
+pub Kind is Json
+
+pub data Link<Id> { link: Id, label: Prose? = none }
+
+pub type Item<Id> = text(Prose) | link(Link<Id>)
+pub Item<Id: Json> is Json { tag = :untagged }
+
+// A list suits a menu's entries, or a paragraph that has links in it. It's compared as a whole.
+pub type Value<Id> = text(Prose) | number(Int) | flag(Bool) | link(Link<Id>) | list(List<Item<Id>>)
+pub Value<Id: Json> is Json { tag = :untagged }
+
+pub type Fields<Id> = Map<FieldName, Value<Id>>
+
+// Returns the target of each link, with any repeats.
+pub fn Value.links<Id: Copy>(self) -> List<Id> {
+  match self {
+    :text(_) | :number(_) | :flag(_) => []
+    :link(to) => [to.link]
+    :list(items) => items.filter_map(item => if item is :link(to) { to.link } else { none })
+  }
+}
+
+pub fn links_in<Id: Copy>(fields: Fields<Id>) -> List<Id> {
+  var targets = List<Id>()
+  for _, value in fields { targets.append(value.links()) }
+  targets
+}
+
+expect Prose.of("see /pages/stg_0123456789abcdef0123456789abcdef/top") is none
+expect Prose.of("stg_stg_0123456789abcdef0123456789abcdef") is none
+expect Prose.of("stg_ is a prefix, and stg_0123 is too short") is not none
+expect StagingId.of("[REDACTED]") is none

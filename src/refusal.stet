@@ -1,0 +1,26 @@
+// Refusals that name the records which are in the way.
+import error
+import json { Json }
+import server/http { Request, Response }
+
+pub table Reason | message: Literal {
+  broken_link    | "a link would lead to a record that isn't there"
+}
+
+// Fails with 409 unless `records` is empty.
+pub fn if_any<Id: Key + Copy + Shown>(records: [Id], reason: Reason) {
+  claim succeeds == records.is_empty()
+
+  if records.is_empty() { return }
+  named: List<(Text, Text)> = Set.of(records).map(id => ("record", "{id}"))
+  fail error.with_sentence(error.conflict(code: "{reason}"), reason.message, named)
+}
+
+data RefusalView is Json { error: Text, message: Text, records: List<Text> }
+
+// Makes the response for every failure.
+pub fn respond(request: Request, failure: error.Error) -> Response {
+  (message, named) = failure.sentence() else return http.coded_errors(request, failure)
+  view = RefusalView { error: failure.client_code(), message, records: named.map(pair => pair.1) }
+  http.json(failure.status, json.encode(view))
+}
