@@ -1,37 +1,86 @@
-// Signing up, logging in and leaving.
+// Logging in, and the admin's routes for members. Nobody joins by themselves.
+import error
+import json { Json }
 import server/account
-import server/http { Anyone, NoLimit, Request, Response, SignedIn }
-import server/members
+import server/http { Anyone, Created, NoLimit, Reply, Request, Response }
+import server/members { Member }
 import server/verbs { Verbs }
+import ./roles { Admin, Editor, Role }
 import ./state { database }
 
 pub fn add_routes(edit router: http.Router<Text>) {
   router.write("POST /logout", log_out)
+  router.read("GET /members", list)
+  router.write("PATCH /members/:id", set_role)
+  router.write("DELETE /members/:id", remove)
 
   // These hash a password, so they get a longer time limit.
   router.with(members.slow, group => {
-    group.write("POST /join", join)
     group.write("POST /login", log_in)
-    group.write("DELETE /me", leave)
+    group.write("POST /password", change_password)
+    group.write("POST /members", add)
   })
 }
 
-// server/members limits these two itself. Give any other route that lets anyone write a rate limit
-// (`stet doc http.Limit`).
-fn join(_: Anyone<NoLimit>, request: Request) -> Response {
-  members.sign_up_by_name(request, database)
+data MemberView is Json { id: Text, name: Text, role: Role }
+
+fn view(member: Member) -> MemberView {
+  MemberView { id: member.id, name: member.name, role: roles.of_level(member.role) }
 }
 
+// server/members limits the rate of this itself.
 fn log_in(_: Anyone<NoLimit>, request: Request) -> Response {
-  members.log_in_by_name(request, database)
+  login = members.login_in(request, "name")
+  members.log_in(request, login, database, (_, member) => http.json_of(200, view(member)))
 }
 
-fn log_out(caller: SignedIn<Text>, request: Request) -> Response {
+fn log_out(caller: Editor, request: Request) -> Response {
   members.log_out(request, caller, database)
 }
 
-// Ten minutes after logging in, a member has to send their password to do this.
-fn leave(caller: SignedIn<Text>, request: Request) -> Response {
-  password = account.password_if_sent(request)
-  members.delete_account(request, caller, password, database, password_grace: 600s)
+data PasswordChange is Json { password: account.Password, new_password: account.Password }
+
+fn change_password(caller: Editor, request: Request, change: PasswordChange) -> Response {
+  members.new_password(
+    request,
+    caller,
+    change.password,
+    change.new_password,
+    database,
+    (_, member) => { http.json_of(200, view(member)) },
+  )
+}
+
+data MembersView is Json { members: List<MemberView> }
+
+fn list(_: Admin) -> MembersView {
+  MembersView { members: database.members().list().items.map(view) }
+}
+
+data NewMember is Json { name: Text, password: Text, role: Role }
+
+fn add(admin: Admin, request: Request, new: NewMember) -> Response {
+  hash = members.hash_password(new.password, database)
+  database.write(request, admin, (_, tx) => {
+    member = members.add_account(edit tx, new.name, hash, database)
+    members.set_role(edit tx, member.id, new.role.level, members.as_staff(admin), database)
+    Created(MemberView { id: member.id, name: member.name, role: new.role }).respond()
+  })
+}
+
+data NewRole is Json { role: Role }
+
+fn set_role(admin: Admin, request: Request, id: Str, new: NewRole) -> Response {
+  database.write(request, admin, (_, tx) => {
+    members.set_role(edit tx, id, new.role.level, members.as_staff(admin), database)
+    http.json_of(200, view(error.found(tx.members.get(id))))
+  })
+}
+
+// Records and plans belong to the site, so they stay.
+fn remove(admin: Admin, request: Request, id: Str) -> Response {
+  database.write(request, admin, (_, tx) => {
+    members.remove_account(edit tx, id, members.as_staff(admin), database)
+    http.empty(204)
+  })
 }

@@ -10,6 +10,7 @@ import server/members
 import server/saved_state
 import ./accounts
 import ./refusal
+import ./roles { Role }
 import ./staging
 import ./state { database }
 
@@ -31,12 +32,14 @@ fn main() {
 
   http_config = http.Config {
     max_body: 1 << 20,
+    staff_role: Role.admin.level,
     logged_params: ["id"],  // The log shows each write's :id, so it mustn't be a secret.
   }
 
   // Check the settings first, since opening the data may upgrade it, and that can't be undone.
   http_config.validate(host)
   with saved_state.Store = database.open() {
+    members.add_admin_from_env("ADMIN_NAME", "ADMIN_PASSWORD", database, role: Role.admin.level)
     cores.each(config.core_count(port), _ => {
       http.serve(
         host,

@@ -1,9 +1,10 @@
 // The routes for records in staging, which any member may edit.
 import json { Json }
-import server/http { Created, Reply, Request, Response, SignedIn }
+import server/http { Created, Reply, Request, Response }
 import server/verbs { Verbs }
 import ./content { Fields, Kind, StagingId }
 import ./refusal
+import ./roles { Editor }
 import ./state { database, Staged }
 
 pub fn add_routes(edit router: http.Router<Text>) { router.write("POST /staging/records", create) }
@@ -11,7 +12,7 @@ pub fn add_routes(edit router: http.Router<Text>) { router.write("POST /staging/
 data NewRecord is Json { kind: Kind, fields: Fields<StagingId> }
 data RecordView is Json { id: StagingId, kind: Kind, fields: Fields<StagingId> }
 
-fn create(caller: SignedIn<Text>, request: Request, new: NewRecord) -> Response {
+fn create(caller: Editor, request: Request, new: NewRecord) -> Response {
   database.write(request, caller, (state, tx) => {
     missing = content.links_in(new.fields).filter(target => not state.staging.has(target))
     refusal.if_any(missing, :broken_link)

@@ -1,24 +1,20 @@
-// These tests run the real server on a simulated network, disk and clock.
-import json
-import server/scenarios { TestClient, anonymous, as_user }
+import server/scenarios
+import ./helpers { add_member, with_server }
 
 with scenarios
 
-fn sign_up(name: Str) -> TestClient {
-  as_user(name).with_login(anonymous().post("/join", "name={name}&password={name}+password", :form))
-}
-
 test "a record holds text, numbers, flags and lists" {
-  scenarios.run(main, () => {
+  with_server(() => {
     fields = `{"title":"Home","rank":3,"hidden":false,"tags":["a","b"]}`
-    made = sign_up("ed").post("/staging/records", "\{\"kind\":\"page\",\"fields\":{fields}}")
+    made =
+      add_member("ed", :editor).post("/staging/records", "\{\"kind\":\"page\",\"fields\":{fields}}")
     expect made.status() == 201 and made.json_at("fields") == fields
   })
 }
 
 test "a link has to lead to a record, and text can't hold a staging id" {
-  scenarios.run(main, () => {
-    ed = sign_up("ed")
+  with_server(() => {
+    ed = add_member("ed", :editor)
     with_body = `{"kind":"page","fields":{"body":VALUE}}`
     form = ed.post("/staging/records", with_body.replace("VALUE", "1")).text_at("id")
     link = `["See ",{"link":"ID","label":"this"}]`
