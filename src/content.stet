@@ -57,6 +57,42 @@ pub fn links_in<Id: Copy>(fields: Fields<Id>) -> List<Id> {
   targets
 }
 
+// New values for some fields. A null removes the field.
+pub type Edits<Id> = Map<FieldName, Value<Id>?>
+
+pub fn edited<Id: Copy>(fields: Fields<Id>, edits: Edits<Id>) -> Fields<Id> {
+  var updated = fields.filter((name, _) => edits.get(name) is not some(none))
+  for name, wanted in edits {
+    if wanted is some(value) { updated[name] = value }
+  }
+
+  updated
+}
+
+// Each field and each item of a list counts for this much besides its text, so that a size says
+// roughly how much memory the content takes.
+const overhead = 100
+
+pub fn size_of<Id>(fields: Fields<Id>) -> Int {
+  var total = 0
+  for name, value in fields { total += overhead + name.size + value.extra_size() }
+  total
+}
+
+fn Value.extra_size(self) -> Int {
+  match self {
+    :number(_) | :flag(_) => 0
+    :text(text) => text.size
+    :link(to) => to.label_size()
+    :list(items) => items.sum(item => match item {
+      :text(text) => overhead + text.size
+      :link(to) => overhead + to.label_size()
+    })
+  }
+}
+
+fn Link.label_size(self) -> Int { @label?.size else 0 }
+
 expect Prose.of("see /pages/stg_0123456789abcdef0123456789abcdef/top") is none
 expect Prose.of("stg_stg_0123456789abcdef0123456789abcdef") is none
 expect Prose.of("stg_ is a prefix, and stg_0123 is too short") is not none

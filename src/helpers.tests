@@ -1,6 +1,6 @@
 // Steps for the scenes, which run the real server on a simulated network, disk and clock.
 import json
-import server/scenarios { TestClient, anonymous, as_user }
+import server/scenarios { Reply, TestClient, anonymous, as_user }
 import ./main
 import ./roles { Role }
 
@@ -17,4 +17,39 @@ pub fn add_member(name: Str, role: Role) -> TestClient {
   body = json.object().put("name", name).put("password", "{name} password").put("role", role)
   expect signed_in("admin").post("/members", body.finish()).status() == 201
   signed_in(name)
+}
+
+// Returns the JSON of a link.
+pub fn link(id: Str) -> Text { json.object().put("link", id).finish() }
+
+// Returns a JSON object with one field, whose value is already JSON.
+pub fn field(name: Str, value: Str) -> Text { "\{\"{name}\":{value}}" }
+
+pub fn path_of(id: Str) -> Text {
+  if id.starts_with("stg_") { "/staging/records/{id}" } else { "/production/records/{id}" }
+}
+
+pub fn post_page(client: TestClient, environment: Str, fields: Str) -> Reply {
+  client.post("/{environment}/records", "\{\"kind\":\"page\",\"fields\":{fields}}")
+}
+
+// Adds a page to staging, and returns its id.
+pub fn stage(client: TestClient, fields: Str) -> Text {
+  post_page(client, "staging", fields).text_at("id")
+}
+
+pub fn patch(client: TestClient, id: Str, fields: Str) -> Reply {
+  client.patch(path_of(id), field("fields", fields))
+}
+
+// Makes an edit that has to succeed.
+pub fn set(client: TestClient, id: Str, fields: Str) {
+  expect patch(client, id, fields).status() == 200
+}
+
+pub fn fields_of(client: TestClient, id: Str) -> Text { client.get(path_of(id)).json_at("fields") }
+
+pub fn expect_refusal(reply: Reply, code: Str, records: [Text]) {
+  expect reply.status() == 409 and reply.text_at("error") == code
+  expect reply.json_at("records") == json.encode(records.map(id => Text(id)))
 }
