@@ -3,11 +3,15 @@
 import json { Json }
 
 const staging_prefix = "stg_"
+const live_prefix = "live_"
 const id_digits = 32  // as many as `Tx.new_id` gives
 
 pub type StagingId = distinct Text
   where has_id_form(Str(it), staging_prefix), "must be a staging id"
 
+pub type LiveId = distinct Text where has_id_form(Str(it), live_prefix), "must be a live id"
+
+pub fn new_live_id(digits: Str) -> LiveId { LiveId("{live_prefix}{digits}") }
 pub fn new_staging_id(digits: Str) -> StagingId { StagingId("{staging_prefix}{digits}") }
 
 fn has_id_form(text: Str, prefix: Str) -> Bool {
@@ -57,6 +61,24 @@ pub fn links_in<Id: Copy>(fields: Fields<Id>) -> List<Id> {
   targets
 }
 
+// Returns the same content, with each link leading to its target's counterpart.
+pub fn translated<From, To>(fields: Fields<From>, counterpart: fn(From) -> To) -> Fields<To> {
+  Map.of_pairs(fields.map((name, value) => (name, value.translated(counterpart))))
+}
+
+fn Value.translated<Id, To>(self, counterpart: fn(Id) -> To) -> Value<To> {
+  match self {
+    :text(text) => :text(text)
+    :number(number) => :number(number)
+    :flag(flag) => :flag(flag)
+    :link(to) => :link(Link { link: counterpart(to.link), label: to.label })
+    :list(items) => :list(items.map(item => match item {
+      :text(text) => Item<To>.text(text)
+      :link(to) => :link(Link { link: counterpart(to.link), label: to.label })
+    }))
+  }
+}
+
 // New values for some fields. A null removes the field.
 pub type Edits<Id> = Map<FieldName, Value<Id>?>
 
@@ -97,3 +119,4 @@ expect Prose.of("see /pages/stg_0123456789abcdef0123456789abcdef/top") is none
 expect Prose.of("stg_stg_0123456789abcdef0123456789abcdef") is none
 expect Prose.of("stg_ is a prefix, and stg_0123 is too short") is not none
 expect StagingId.of("[REDACTED]") is none
+expect LiveId.of("stg_0123456789abcdef0123456789abcdef") is none

@@ -53,3 +53,17 @@ pub fn expect_refusal(reply: Reply, code: Str, records: [Text]) {
   expect reply.status() == 409 and reply.text_at("error") == code
   expect reply.json_at("records") == json.encode(records.map(id => Text(id)))
 }
+
+pub fn live_id(client: TestClient, staging_id: Str) -> Text {
+  client.get(path_of(staging_id)).text_at("live_id")
+}
+
+// Adds a page straight to production, and returns its live id and that of its copy in staging.
+pub fn add_live(publisher: TestClient, fields: Str) -> (Text, Text) {
+  id = post_page(publisher, "production", fields).text_at("id")
+  (id, publisher.get("/staging/copies/{id}").text_at("id"))
+}
+
+pub fn live_count(client: TestClient) -> Int {
+  client.get("/production/records").int_at("records.size")
+}

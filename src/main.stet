@@ -9,6 +9,7 @@ import server/http
 import server/members
 import server/saved_state
 import ./accounts
+import ./production
 import ./refusal
 import ./roles { Role }
 import ./staging
@@ -17,6 +18,7 @@ import ./state { database }
 fn add_routes(edit router: http.Router<Text>) {
   accounts.add_routes(edit router)
   staging.add_routes(edit router)
+  production.add_routes(edit router)
   router.health("/healthz", () => true)
 }
 

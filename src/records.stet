@@ -2,7 +2,7 @@
 import error
 import json { Json }
 import server/http
-import ./content { Edits, Fields, Kind }
+import ./content { Edits, Fields, Kind, LiveId }
 
 pub data NewRecord<Id> { kind: Kind, fields: Fields<Id> }
 pub NewRecord<Id: Json> is Json
@@ -10,7 +10,15 @@ pub NewRecord<Id: Json> is Json
 pub data RecordEdit<Id> { fields: Edits<Id> }
 pub RecordEdit<Id: Json> is Json
 
-pub data RecordView<Id> { id: Id, version: Int, kind: Kind, fields: Fields<Id> }
+// A staging record shows the id that it has in production, or will have once it's promoted.
+pub data RecordView<Id> {
+  id: Id,
+  live_id: LiveId? = none,
+  version: Int,
+  kind: Kind,
+  fields: Fields<Id>,
+}
+
 pub RecordView<Id: Json> is Json
 
 pub data RecordsView<Id> { records: List<RecordView<Id>>, next: Text? }

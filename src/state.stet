@@ -1,48 +1,105 @@
 // The stored data, and the rules that every change to it has to follow.
 import server/saved_state { Tx }
 import server/store
-import ./content { Fields, Kind, StagingId }
+import ./content { Fields, Kind, LiveId, StagingId }
+import ./live { Live }
+import ./roles { Role }
 
 // A record in staging. Its version goes up with each change.
-pub data Staged { version: Int = 1, kind: Kind, fields: Fields<StagingId> }
+//
+// Its live id is reserved when it's made. So a link can be translated before its target is live,
+// which is all that a circle needs, and two plans can't publish one record under two ids.
+pub data Staged { version: Int = 1, live_id: LiveId, kind: Kind, fields: Fields<StagingId> }
 
-pub data StagedIndexes { links_to: store.Index<StagingId> }
+pub data StagedIndexes { live_id: store.Index<LiveId>, links_to: store.Index<StagingId> }
 
 pub StagedIndexes is store.Indexes<StagingId, Staged> {
   fn add_keys(edit self, _id: StagingId, record: Staged) {
+    @live_id.add_unique(record.live_id)
+    for target in content.links_in(record.fields) { @links_to.add(target) }
+  }
+}
+
+pub data LiveIndexes { links_to: store.Index<LiveId> }
+
+pub LiveIndexes is store.Indexes<LiveId, Live> {
+  fn add_keys(edit self, _id: LiveId, record: Live) {
+    if not record.is_published() { return }
     for target in content.links_in(record.fields) { @links_to.add(target) }
   }
 }
 
 pub type State {
   pub staging: store.Table<StagingId, Staged, store.InMemory, StagedIndexes> = store.Table(),
+  pub production: store.Table<LiveId, Live, store.InMemory, LiveIndexes> = store.Table(),
 }
 
 pub State is store.Tables
 
 pub const database = saved_state.Database<State>.new()
 
+pub fn State.is_live(self, id: LiveId) -> Bool {
+  @production.read(id, record => record.is_published()) == true
+}
+
+pub fn State.staging_id_of(self, id: LiveId) -> StagingId? {
+  @staging.find(it => it.live_id, id)?.0
+}
+
 pub State is saved_state.Stored {
   keeps_members = true
 
   fn rules(before: State, after: State, edit tx: Tx) {
-    State { staging } = after  // A new table won't compile until it's listed here.
-
-    staging_links_hold = staging.all_changes(before.staging, (id, _, row) => {
-      record = row else return staging.count_by(it => it.links_to, id) == 0
-      content.links_in(record.fields).all(target => staging.has(target))
-    })
-
-    tx.guard_rule("a link in staging leads to a record in staging", staging_links_hold)
-
-    staging_versions_rise = staging.all_changes(before.staging, (_, was, now) => {
-      if was is some(earlier) and now is some(later) {
-        later.version > earlier.version
-      } else {
-        true
-      }
-    })
-
-    tx.guard_rule("each change to a staging record raises its version", staging_versions_rise)
+    // A new table won't compile until it's listed here.
+    State { staging: _, production: _ } = after
+    staging_rules(before, after, edit tx)
+    production_rules(before, after, edit tx)
   }
+}
+
+fn staging_rules(before: State, after: State, edit tx: Tx) {
+  State { staging, .. } = after
+
+  links_hold = staging.all_changes(before.staging, (id, _, row) => {
+    record = row else return staging.count_by(it => it.links_to, id) == 0
+    content.links_in(record.fields).all(target => staging.has(target))
+  })
+
+  tx.guard_rule("a link in staging leads to a record in staging", links_hold)
+
+  versions_rise = staging.all_changes(before.staging, (_, was, now) => match (was, now) {
+    (some(earlier), some(later)) =>
+      later.version > earlier.version and later.live_id == earlier.live_id
+    (some(earlier), none) => not after.is_live(earlier.live_id)
+    (none, _) => true
+  })
+
+  tx.guard_rule(
+    "a staging record's version rises, and it stays with its live record",
+    versions_rise,
+  )
+}
+
+fn production_rules(before: State, after: State, edit tx: Tx) {
+  State { production, .. } = after
+
+  by_publisher =
+    production.all_changes(before.production, (_, _, _) => tx.role >= Role.publisher.level)
+  tx.guard_rule("only a publisher changes production", by_publisher)
+
+  links_hold = production.all_changes(before.production, (id, _, row) => {
+    if row is some(record) and record.is_published() {
+      content.links_in(record.fields).all(target => after.is_live(target))
+    } else {
+      production.count_by(it => it.links_to, id) == 0
+    }
+  })
+
+  tx.guard_rule("a link in a live record leads to a live record", links_hold)
+
+  versions_rise = production.all_changes(before.production, (_, was, now) => {
+    now is some(later) and later.version > (was?.version else 0)
+  })
+
+  tx.guard_rule("each change in production raises the record's version", versions_rise)
 }

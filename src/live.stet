@@ -1,0 +1,20 @@
+// What production knows about one record.
+import ./content { Fields, Kind, LiveId }
+
+// Only a `published` record can be read or linked to. One that's `taken_down` keeps its fields, so
+// that bringing it back doesn't lose its emergency edits.
+pub type Status = unpublished | published | taken_down
+
+// `baseline` is what staging held at the last promotion, and not what went live then. So an
+// emergency edit still differs from it afterward, and is recognized again by the next plan.
+//
+// The row is never removed, so a version is never used twice.
+pub data Live {
+  version: Int,
+  kind: Kind,
+  status: Status,
+  fields: Fields<LiveId>,
+  baseline: Fields<LiveId>,
+}
+
+pub fn Live.is_published(self) -> Bool { @status is :published }

@@ -1,0 +1,67 @@
+// These tests break each rule in `State.rules` on purpose. The routes never do, so nothing else
+// would notice if a rule were weakened or removed.
+import ./content { Link }
+import ./live { Status }
+
+fn staged_id(n: Int) -> StagingId { content.new_staging_id(n.zero_pad(32)) }
+fn live_id(n: Int) -> LiveId { content.new_live_id(n.zero_pad(32)) }
+
+fn linking<Id: Copy>(target: Id) -> Fields<Id> {
+  var fields: Fields<Id> = Map()
+  fields["next"] = :link(Link { link: target })
+  fields
+}
+
+fn put_staged(edit state: State, n: Int, version: Int, target: Int) {
+  record = Staged { version, live_id: live_id(n), kind: :page, fields: linking(staged_id(target)) }
+  state.staging.put(staged_id(n), record)
+}
+
+fn put_live(edit state: State, n: Int, version: Int, target: Int, status: Status = :published) {
+  record = Live { version, kind: :page, status, fields: linking(live_id(target)), baseline: Map() }
+  state.production.put(live_id(n), record)
+}
+
+// Starts with records 1 and 2 live, and 3 and 4 only in staging. 2 links to 1, and 4 to 3.
+fn is_allowed(role: Role, make_edit: fn(edit State)) -> Bool {
+  var before = State {}
+  for (n, target) in [(1, 1), (2, 1), (3, 3), (4, 3)] {
+    put_staged(edit before, n, 1, target)
+    if n <= 2 { put_live(edit before, n, 1, target) }
+  }
+
+  var after = copy before, tx = saved_state.fake_tx("someone", Moment.epoch(), role.level)
+  make_edit(edit after)
+  saved_state.run_rules(before, after, edit tx)
+  tx.broken_rule is none
+}
+
+test "a link in staging leads to a record in staging" {
+  expect is_allowed(:editor, state => put_staged(edit state, 4, 2, target: 1))
+  expect not is_allowed(:editor, state => put_staged(edit state, 4, 2, target: 9))
+  expect is_allowed(:editor, state => state.staging.remove(staged_id(4)))
+  expect not is_allowed(:editor, state => state.staging.remove(staged_id(3)))
+}
+
+test "a staging record's version rises, and it stays with its live record" {
+  expect not is_allowed(:editor, state => put_staged(edit state, 4, 1, target: 1))
+  expect not is_allowed(:editor, state => state.staging.remove(staged_id(2)))
+  moved = Staged { version: 2, live_id: live_id(9), kind: :page, fields: Map() }
+  expect not is_allowed(:editor, state => state.staging.put(staged_id(2), moved))
+}
+
+test "only a publisher changes production" {
+  expect is_allowed(:publisher, state => put_live(edit state, 1, 2, target: 2))
+  expect not is_allowed(:editor, state => put_live(edit state, 1, 2, target: 2))
+}
+
+test "a link in a live record leads to a live record" {
+  expect not is_allowed(:publisher, state => put_live(edit state, 1, 2, target: 3))
+  expect is_allowed(:publisher, state => put_live(edit state, 2, 2, 1, :taken_down))
+  expect not is_allowed(:publisher, state => put_live(edit state, 1, 2, 1, :taken_down))
+}
+
+test "each change in production raises the record's version" {
+  expect not is_allowed(:publisher, state => put_live(edit state, 1, 1, target: 2))
+  expect not is_allowed(:publisher, state => state.production.remove(live_id(2)))
+}
