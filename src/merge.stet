@@ -1,0 +1,75 @@
+// Compares each field in staging and in production with its baseline, which is its value at the
+// last promotion. A field that's missing is none, so adding or removing one is a change too.
+import json { Json }
+import ./content { FieldName, Fields, LiveId, Value }
+
+pub type Side = staging | production
+pub Side is Json
+
+// The side that a publisher chose for each conflict.
+pub type Choices = Map<FieldName, Side>
+
+pub type Change = unchanged | staging_only | production_only | same_in_both | conflict
+pub Change is Json
+
+// One record's fields, three times over. Staging's links have been translated.
+pub data Comparison {
+  baseline: read Fields<LiveId>,
+  staged: read Fields<LiveId>,
+  live: read Fields<LiveId>,
+}
+
+pub fn Comparison.change(self, name: FieldName) -> Change {
+  claim (result is :conflict)
+    == (@staged.get(name) != @baseline.get(name)
+      and @live.get(name) != @baseline.get(name)
+      and @staged.get(name) != @live.get(name))
+
+  match (@staged.get(name) != @baseline.get(name), @live.get(name) != @baseline.get(name)) {
+    (false, false) => :unchanged
+    (true, false) => :staging_only
+    (false, true) => :production_only
+    (true, true) => if @staged.get(name) == @live.get(name) { :same_in_both } else { :conflict }
+  }
+}
+
+// Leaves out a field that both sides have removed.
+pub fn Comparison.names(self) -> List<FieldName> {
+  claim every name: FieldName { result.has(name) == (@staged.has(name) or @live.has(name)) }
+
+  @staged.keys() + @live.keys().filter(name => not @staged.has(name))
+}
+
+pub fn Comparison.conflicts(self) -> List<FieldName> {
+  claim every name: FieldName { result.has(name) == (@change(name) is :conflict) }
+
+  @names().filter(name => @change(name) is :conflict)
+}
+
+fn Comparison.takes_staged(self, name: FieldName, choices: Choices) -> Bool {
+  match @change(name) {
+    :staging_only => true
+    :conflict => choices.get(name) == :staging
+    :unchanged | :production_only | :same_in_both => false
+  }
+}
+
+// A conflict that has no choice keeps production's value.
+pub fn Comparison.merged(self, choices: Choices) -> Fields<LiveId> {
+  claim every name: FieldName {
+    if @staged.get(name) == @baseline.get(name) {
+      result.get(name) == @live.get(name)
+    } else if @live.get(name) == @baseline.get(name) or choices.get(name) == :staging {
+      result.get(name) == @staged.get(name)
+    } else {
+      result.get(name) == @live.get(name)
+    }
+  }
+
+  var fields = @live.filter((name, _) => @staged.has(name) or not @takes_staged(name, choices))
+  for name, value in @staged {
+    if @takes_staged(name, choices) { fields[name] = value }
+  }
+
+  fields
+}
