@@ -67,3 +67,12 @@ pub fn add_live(publisher: TestClient, fields: Str) -> (Text, Text) {
 pub fn live_count(client: TestClient) -> Int {
   client.get("/production/records").int_at("records.size")
 }
+
+pub fn plan_for(client: TestClient, ids: [Text]) -> Reply {
+  client.post("/plans", field("records", json.encode(ids.map(id => Text(id)))))
+}
+
+// Returns one member of each of a plan's records, which are in the order that they were made.
+pub fn column(plan: Reply, name: Str) -> List<Text> {
+  List.filled_by(plan.int_at("records.size"), at => plan.text_at("records.{at}.{name}"))
+}

@@ -17,4 +17,9 @@ pub data Live {
   baseline: Fields<LiveId>,
 }
 
+// Stands for a record that has no row yet. Against an empty baseline, all of its fields are new.
+pub fn never_published(kind: Kind) -> Live {
+  Live { version: 0, kind, status: :unpublished, fields: Map(), baseline: Map() }
+}
+
 pub fn Live.is_published(self) -> Bool { @status is :published }

@@ -6,6 +6,7 @@ import server/http { Request, Response }
 pub table Reason | message: Literal {
   broken_link    | "a link would lead to a record that isn't there"
   linked_to      | "other records link to one that would be removed"
+  no_such_record | "a selected record isn't in staging"
 }
 
 // Fails with 409 unless `records` is empty.

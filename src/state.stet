@@ -3,6 +3,7 @@ import server/saved_state { Tx }
 import server/store
 import ./content { Fields, Kind, LiveId, StagingId }
 import ./live { Live }
+import ./plan { Plan, Step, Steps }
 import ./roles { Role }
 
 // A record in staging. Its version goes up with each change.
@@ -32,6 +33,8 @@ pub LiveIndexes is store.Indexes<LiveId, Live> {
 pub type State {
   pub staging: store.Table<StagingId, Staged, store.InMemory, StagedIndexes> = store.Table(),
   pub production: store.Table<LiveId, Live, store.InMemory, LiveIndexes> = store.Table(),
+  pub plans: store.Table<Text, Plan> = store.Table(),
+  pub steps: store.Table<(Text, LiveId), Step> = store.Table(),  // by plan and record
 }
 
 pub State is store.Tables
@@ -46,12 +49,16 @@ pub fn State.staging_id_of(self, id: LiveId) -> StagingId? {
   @staging.find(it => it.live_id, id)?.0
 }
 
+pub fn State.steps_of(self, plan_id: Str) -> Steps {
+  Map.of_pairs(@steps.all().under(plan_id).map(row => (row.key().1, row.value())))
+}
+
 pub State is saved_state.Stored {
   keeps_members = true
 
   fn rules(before: State, after: State, edit tx: Tx) {
     // A new table won't compile until it's listed here.
-    State { staging: _, production: _ } = after
+    State { staging: _, production: _, plans: _, steps: _ } = after
     staging_rules(before, after, edit tx)
     production_rules(before, after, edit tx)
   }

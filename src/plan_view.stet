@@ -1,0 +1,82 @@
+// A plan as the API shows it.
+import error
+import format
+import json { Json }
+import ./content { FieldName, Kind, LiveId, StagingId, Value }
+import ./merge { Change }
+import ./plan { Conflict, Plan, Stamp, Step }
+import ./state { State }
+
+pub data Summary { id: Text, prepared: Stamp }
+pub Summary is Json
+
+pub data PlanView {
+  summary: format.Flat<Summary>,
+  conflicts: List<Conflict>,
+  records: List<StepView>,
+}
+
+pub PlanView is Json
+
+pub type Action = create | update | restore | unchanged
+
+pub data StepView {
+  staging_id: StagingId,
+  live_id: LiveId,
+  kind: Kind,
+  selected: Bool,
+  action: Action,
+  fields: List<FieldView>,
+}
+
+// All three values have live ids in their links, so that they can be compared by eye.
+pub data FieldView {
+  name: FieldName,
+  change: Change,
+  baseline: Value<LiveId>?,
+  staging: Value<LiveId>?,
+  production: Value<LiveId>?,
+}
+
+pub fn summary(id: Str, header: Plan) -> Summary { Summary { id, prepared: header.prepared } }
+
+pub fn of(state: State, id: Str) -> PlanView {
+  header = error.found(state.plans.get(id))
+  steps = state.steps_of(id)
+  PlanView {
+    summary: format.Flat(summary(id, header)),
+    conflicts: plan.open_conflicts(steps),
+    records: steps.map((live_id, step) => step_view(live_id, step)),
+  }
+}
+
+fn action_of(step: Step) -> Action {
+  match step.before.status {
+    :unpublished => :create
+    :taken_down => :restore
+    :published => if step.comparison().merged(Map()) == step.before.fields {
+      :unchanged
+    } else {
+      :update
+    }
+  }
+}
+
+fn step_view(live_id: LiveId, step: Step) -> StepView {
+  comparison = step.comparison()
+  changed = comparison.names().filter(name => comparison.change(name) is not :unchanged)
+  StepView {
+    staging_id: step.staging_id,
+    live_id,
+    kind: step.before.kind,
+    selected: step.is_selected,
+    action: action_of(step),
+    fields: changed.map(name => FieldView {
+      name,
+      change: comparison.change(name),
+      baseline: step.before.baseline.get(name),
+      staging: step.staged.get(name),
+      production: step.before.fields.get(name),
+    }),
+  }
+}
