@@ -76,3 +76,17 @@ pub fn plan_for(client: TestClient, ids: [Text]) -> Reply {
 pub fn column(plan: Reply, name: Str) -> List<Text> {
   List.filled_by(plan.int_at("records.size"), at => plan.text_at("records.{at}.{name}"))
 }
+
+// Prepares a plan, and returns its path.
+pub fn prepare(client: TestClient, ids: [Text]) -> Text {
+  "/plans/{plan_for(client, ids).text_at("id")}"
+}
+
+pub fn apply(client: TestClient, plan: Str) -> Reply { client.post("{plan}/apply", "") }
+
+// Prepares and applies a plan that has no conflicts, and returns its path.
+pub fn promote(publisher: TestClient, ids: [Text]) -> Text {
+  plan = prepare(publisher, ids)
+  expect apply(publisher, plan).text_at("status") == "applied"
+  plan
+}

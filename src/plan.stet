@@ -9,7 +9,10 @@ import ./merge { Comparison }
 pub data Stamp { member_id: Text, name: Text, at: Moment }
 pub Stamp is Json
 
-pub data Plan { prepared: Stamp }
+// Each case has the stamps of all that has been done to the plan since it was prepared.
+pub type Progress = prepared | applied(Stamp)
+
+pub data Plan { prepared: Stamp, progress: Progress = :prepared }
 
 // A plan has one step for each record.
 pub data Step {
@@ -42,6 +45,34 @@ pub fn Step.needs(self) -> List<LiveId> {
   }
 
   targets
+}
+
+// Returns the record as this step leaves it.
+pub fn Step.after(self) -> Live {
+  claim result.is_published() and result.version > @before.version
+  claim result.baseline == @staged
+
+  // A value that differs from its baseline is an emergency edit, and none is lost.
+  claim every name: FieldName {
+    if @before.fields.get(name) != @before.baseline.get(name) {
+      result.fields.get(name) == @before.fields.get(name)
+    }
+  }
+
+  Live {
+    ..@before,
+    version: @before.version + 1,
+    status: :published,
+    fields: @comparison().merged(Map()),
+    baseline: @staged,
+  }
+}
+
+// Returns the records that applying the plan changes in production.
+pub fn written(steps: Steps) -> List<LiveId> {
+  steps.filter_map((id, step) => {
+    if step.before.is_published() and step.staged == step.before.baseline { none } else { id }
+  })
 }
 
 // With no field, the conflict is that the record was taken down in production.

@@ -5,13 +5,17 @@ import json { Json }
 import ./content { FieldName, Kind, LiveId, StagingId, Value }
 import ./merge { Change }
 import ./plan { Conflict, Plan, Stamp, Step }
+import ./promotion
 import ./state { State }
 
-pub data Summary { id: Text, prepared: Stamp }
+pub type Status = prepared | applied
+
+pub data Summary { id: Text, status: Status, prepared: Stamp, applied: Stamp? = none }
 pub Summary is Json
 
 pub data PlanView {
   summary: format.Flat<Summary>,
+  stale: List<Text>,  // The records that have changed, if the plan is waiting to be applied.
   conflicts: List<Conflict>,
   records: List<StepView>,
 }
@@ -38,13 +42,20 @@ pub data FieldView {
   production: Value<LiveId>?,
 }
 
-pub fn summary(id: Str, header: Plan) -> Summary { Summary { id, prepared: header.prepared } }
+pub fn summary(id: Str, header: Plan) -> Summary {
+  base = Summary { id, status: :prepared, prepared: header.prepared }
+  match header.progress {
+    :prepared => base
+    :applied(applied) => Summary { ..base, status: :applied, applied }
+  }
+}
 
 pub fn of(state: State, id: Str) -> PlanView {
   header = error.found(state.plans.get(id))
   steps = state.steps_of(id)
   PlanView {
     summary: format.Flat(summary(id, header)),
+    stale: if header.progress is :prepared { promotion.changed_since(state, steps) } else { [] },
     conflicts: plan.open_conflicts(steps),
     records: steps.map((live_id, step) => step_view(live_id, step)),
   }

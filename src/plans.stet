@@ -1,4 +1,5 @@
 // The routes for plans.
+import error
 import json { Json }
 import server/http { Created, Reply, Request, Response }
 import server/saved_state { Tx }
@@ -7,14 +8,17 @@ import ./content { StagingId }
 import ./gather
 import ./plan { Plan, Stamp }
 import ./plan_view { PlanView, Summary }
+import ./promotion
 import ./records { Paging }
-import ./roles { Editor }
-import ./state { database }
+import ./roles { Editor, Publisher, Role }
+import ./state { database, State }
 
 pub fn add_routes(edit router: http.Router<Text>) {
   router.read("GET /plans", list)
   router.read("GET /plans/:id", show)
   router.write("POST /plans", prepare)
+  router.write("DELETE /plans/:id", discard)
+  router.write("POST /plans/:id/apply", apply)
 }
 
 data PlansView is Json { plans: List<Summary>, next: Text? }
@@ -49,5 +53,36 @@ fn prepare(caller: Editor, request: Request, new: NewPlan) -> Response {
     }
 
     Created(plan_view.of(state, id)).respond()
+  })
+}
+
+fn unapplied(state: State, id: Str) -> Plan {
+  header = error.found(state.plans.get(id))
+  if header.progress is not :prepared {
+    fail error.conflict("the plan has already been applied", code: "already_applied")
+  }
+
+  header
+}
+
+fn discard(caller: Editor, request: Request, id: Str) -> Response {
+  database.write(request, caller, (state, tx) => {
+    if unapplied(state, id).prepared.member_id != tx.user_id and tx.role < Role.publisher.level {
+      fail error.forbidden("only a publisher may discard someone else's plan")
+    }
+
+    state.plans.remove(id)
+    _ = state.steps.remove_range(:under(id))
+    http.empty(204)
+  })
+}
+
+fn apply(publisher: Publisher, request: Request, id: Str) -> Response {
+  database.write(request, publisher.caller, (state, tx) => {
+    header = unapplied(state, id)
+    promotion.apply(edit state, state.steps_of(id))
+    applied = Plan { ..header, progress: :applied(stamp(tx)) }
+    state.plans.put(id, applied)
+    http.json_of(200, plan_view.summary(id, applied))
   })
 }

@@ -61,6 +61,7 @@ pub State is saved_state.Stored {
     State { staging: _, production: _, plans: _, steps: _ } = after
     staging_rules(before, after, edit tx)
     production_rules(before, after, edit tx)
+    plan_rules(before, after, edit tx)
   }
 }
 
@@ -109,4 +110,22 @@ fn production_rules(before: State, after: State, edit tx: Tx) {
   })
 
   tx.guard_rule("each change in production raises the record's version", versions_rise)
+}
+
+fn plan_rules(before: State, after: State, edit tx: Tx) {
+  State { plans, steps, .. } = after
+
+  in_order = plans.all_changes(before.plans, (_, was, now) => match (was?.progress, now?.progress) {
+    (none, some(:prepared)) | (some(:prepared), none) | (some(:prepared), some(:prepared)) => true
+    (some(:prepared), some(:applied(_))) => true
+    else => false
+  })
+
+  tx.guard_rule("a plan is applied at most once, and is then kept", in_order)
+
+  steps_are_fixed = steps.all_changes(before.steps, ((id, _), _, _) => {
+    before.plans.get(id)?.progress is none | some(:prepared)
+  })
+
+  tx.guard_rule("a plan's steps don't change once it's applied", steps_are_fixed)
 }
