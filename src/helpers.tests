@@ -90,3 +90,10 @@ pub fn promote(publisher: TestClient, ids: [Text]) -> Text {
   expect apply(publisher, plan).text_at("status") == "applied"
   plan
 }
+
+// With no field, this resolves the record's having been taken down.
+pub fn choose(client: TestClient, plan: Str, record: Str, name: Str?, side: Str) -> Reply {
+  var resolution = json.object().put("record", record).put("choice", side)
+  if name is some(named) { resolution = resolution.put("field", named) }
+  client.post("{plan}/resolve", field("resolutions", "[{resolution.finish()}]"))
+}

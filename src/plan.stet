@@ -3,7 +3,8 @@
 import json { Json }
 import ./content { FieldName, Fields, LiveId, StagingId }
 import ./live { Live }
-import ./merge { Comparison }
+import ./merge { Choices, Comparison, Side }
+import ./reach
 
 // Who did something, and when.
 pub data Stamp { member_id: Text, name: Text, at: Moment }
@@ -12,7 +13,8 @@ pub Stamp is Json
 // Each case has the stamps of all that has been done to the plan since it was prepared.
 pub type Progress = prepared | applied(Stamp)
 
-pub data Plan { prepared: Stamp, progress: Progress = :prepared }
+// The version goes up whenever choices are made, so a publisher can be sure to apply what they saw.
+pub data Plan { version: Int = 1, prepared: Stamp, progress: Progress = :prepared }
 
 // A plan has one step for each record.
 pub data Step {
@@ -21,6 +23,8 @@ pub data Step {
   staged_version: Int,
   staged: Fields<LiveId>,
   before: Live,
+  choices: Choices = Map(),
+  takedown_choice: Side? = none,  // `staging` brings a record that was taken down back.
 }
 
 pub type Steps = Map<LiveId, Step>
@@ -35,12 +39,23 @@ pub fn Step.size(self) -> Int {
   content.size_of(@staged) + content.size_of(@before.fields) + content.size_of(@before.baseline)
 }
 
-// Returns what the record may link to once it's promoted. That leaves out a link which staging
-// still has, if an emergency edit has replaced it.
+pub fn Step.merged(self) -> Fields<LiveId> { @comparison().merged(@choices) }
+
+fn Step.stays_down(self) -> Bool {
+  @before.status is :taken_down and @takedown_choice == :production
+}
+
+fn Step.open_fields(self) -> List<FieldName> {
+  @comparison().conflicts().filter(name => not @choices.has(name))
+}
+
+// Returns what the record may link to once it's promoted, whichever way its open conflicts go. That
+// leaves out a link which staging still has, if an emergency edit has replaced it.
 pub fn Step.needs(self) -> List<LiveId> {
-  comparison = @comparison()
-  var targets = content.links_in(comparison.merged(Map()))
-  for name in comparison.conflicts() {
+  if @stays_down() { return [] }
+
+  var targets = content.links_in(@merged())
+  for name in @open_fields() {
     if @staged.get(name) is some(value) { targets.append(value.links()) }
   }
 
@@ -52,10 +67,12 @@ pub fn Step.after(self) -> Live {
   claim result.is_published() and result.version > @before.version
   claim result.baseline == @staged
 
-  // A value that differs from its baseline is an emergency edit, and none is lost.
+  // A value that differs from its baseline is an emergency edit. It's lost only if staging has
+  // changed the field too, and a publisher chose that.
   claim every name: FieldName {
     if @before.fields.get(name) != @before.baseline.get(name) {
       result.fields.get(name) == @before.fields.get(name)
+        or (@choices.get(name) == :staging and @staged.get(name) != @before.baseline.get(name))
     }
   }
 
@@ -63,15 +80,25 @@ pub fn Step.after(self) -> Live {
     ..@before,
     version: @before.version + 1,
     status: :published,
-    fields: @comparison().merged(Map()),
+    fields: @merged(),
     baseline: @staged,
   }
 }
 
+// Returns the steps that count, given the choices so far. A record that was gathered for a link
+// drops out if that link loses its conflict.
+fn needed(steps: Steps) -> Set<LiveId> {
+  selected = steps.filter_map((id, step) => if step.is_selected { id } else { none })
+  links = Map.of_pairs(steps.map((id, step) => (id, step.needs())))
+  Set.of(reach.reachable(selected, links))
+}
+
 // Returns the records that applying the plan changes in production.
 pub fn written(steps: Steps) -> List<LiveId> {
+  wanted = needed(steps)
   steps.filter_map((id, step) => {
-    if step.before.is_published() and step.staged == step.before.baseline { none } else { id }
+    is_up_to_date = step.before.is_published() and step.staged == step.before.baseline
+    if wanted.has(id) and not is_up_to_date and not step.stays_down() { id } else { none }
   })
 }
 
@@ -80,11 +107,29 @@ pub data Conflict { record: LiveId, field: FieldName? }
 pub Conflict is Json
 
 pub fn open_conflicts(steps: Steps) -> List<Conflict> {
+  wanted = needed(steps)
   var open = List<Conflict>()
   for record, step in steps {
-    if step.before.status is :taken_down { open.push(Conflict { record, field: none }) }
-    for field in step.comparison().conflicts() { open.push(Conflict { record, field }) }
+    if not wanted.has(record) or step.stays_down() { continue }
+    if step.before.status is :taken_down and step.takedown_choice is none {
+      open.push(Conflict { record, field: none })
+    }
+
+    for field in step.open_fields() { open.push(Conflict { record, field }) }
   }
 
   open
+}
+
+// Returns false if the step has no such conflict. A later choice replaces an earlier one.
+pub fn Step.choose(edit self, field: FieldName?, side: Side) -> Bool {
+  if field is some(name) {
+    if @comparison().change(name) is not :conflict { return false }
+    @choices[name] = side
+  } else {
+    if @before.status is not :taken_down { return false }
+    @takedown_choice = side
+  }
+
+  true
 }

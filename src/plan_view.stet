@@ -3,14 +3,14 @@ import error
 import format
 import json { Json }
 import ./content { FieldName, Kind, LiveId, StagingId, Value }
-import ./merge { Change }
+import ./merge { Change, Side }
 import ./plan { Conflict, Plan, Stamp, Step }
 import ./promotion
 import ./state { State }
 
 pub type Status = prepared | applied
 
-pub data Summary { id: Text, status: Status, prepared: Stamp, applied: Stamp? = none }
+pub data Summary { id: Text, version: Int, status: Status, prepared: Stamp, applied: Stamp? = none }
 pub Summary is Json
 
 pub data PlanView {
@@ -22,7 +22,7 @@ pub data PlanView {
 
 pub PlanView is Json
 
-pub type Action = create | update | restore | unchanged
+pub type Action = create | update | restore | unchanged | skip
 
 pub data StepView {
   staging_id: StagingId,
@@ -30,6 +30,7 @@ pub data StepView {
   kind: Kind,
   selected: Bool,
   action: Action,
+  takedown_choice: Side?,
   fields: List<FieldView>,
 }
 
@@ -40,10 +41,11 @@ pub data FieldView {
   baseline: Value<LiveId>?,
   staging: Value<LiveId>?,
   production: Value<LiveId>?,
+  choice: Side?,
 }
 
 pub fn summary(id: Str, header: Plan) -> Summary {
-  base = Summary { id, status: :prepared, prepared: header.prepared }
+  base = Summary { id, version: header.version, status: :prepared, prepared: header.prepared }
   match header.progress {
     :prepared => base
     :applied(applied) => Summary { ..base, status: :applied, applied }
@@ -53,27 +55,24 @@ pub fn summary(id: Str, header: Plan) -> Summary {
 pub fn of(state: State, id: Str) -> PlanView {
   header = error.found(state.plans.get(id))
   steps = state.steps_of(id)
+  written = Set.of(plan.written(steps))
   PlanView {
     summary: format.Flat(summary(id, header)),
     stale: if header.progress is :prepared { promotion.changed_since(state, steps) } else { [] },
     conflicts: plan.open_conflicts(steps),
-    records: steps.map((live_id, step) => step_view(live_id, step)),
+    records: steps.map((live_id, step) => step_view(live_id, step, written.has(live_id))),
   }
 }
 
-fn action_of(step: Step) -> Action {
+fn action_of(step: Step, is_written: Bool) -> Action {
   match step.before.status {
-    :unpublished => :create
-    :taken_down => :restore
-    :published => if step.comparison().merged(Map()) == step.before.fields {
-      :unchanged
-    } else {
-      :update
-    }
+    :unpublished => if is_written { :create } else { :skip }
+    :taken_down => if is_written { :restore } else { :skip }
+    :published => if step.merged() == step.before.fields { :unchanged } else { :update }
   }
 }
 
-fn step_view(live_id: LiveId, step: Step) -> StepView {
+fn step_view(live_id: LiveId, step: Step, is_written: Bool) -> StepView {
   comparison = step.comparison()
   changed = comparison.names().filter(name => comparison.change(name) is not :unchanged)
   StepView {
@@ -81,13 +80,15 @@ fn step_view(live_id: LiveId, step: Step) -> StepView {
     live_id,
     kind: step.before.kind,
     selected: step.is_selected,
-    action: action_of(step),
+    action: action_of(step, is_written),
+    takedown_choice: step.takedown_choice,
     fields: changed.map(name => FieldView {
       name,
       change: comparison.change(name),
       baseline: step.before.baseline.get(name),
       staging: step.staged.get(name),
       production: step.before.fields.get(name),
+      choice: step.choices.get(name),
     }),
   }
 }

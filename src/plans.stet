@@ -4,12 +4,14 @@ import json { Json }
 import server/http { Created, Reply, Request, Response }
 import server/saved_state { Tx }
 import server/verbs { Verbs }
-import ./content { StagingId }
+import ./content { FieldName, LiveId, StagingId }
 import ./gather
+import ./merge { Side }
 import ./plan { Plan, Stamp }
 import ./plan_view { PlanView, Summary }
 import ./promotion
-import ./records { Paging }
+import ./records { Expected, Paging }
+import ./refusal
 import ./roles { Editor, Publisher, Role }
 import ./state { database, State }
 
@@ -18,6 +20,7 @@ pub fn add_routes(edit router: http.Router<Text>) {
   router.read("GET /plans/:id", show)
   router.write("POST /plans", prepare)
   router.write("DELETE /plans/:id", discard)
+  router.write("POST /plans/:id/resolve", resolve)
   router.write("POST /plans/:id/apply", apply)
 }
 
@@ -77,9 +80,39 @@ fn discard(caller: Editor, request: Request, id: Str) -> Response {
   })
 }
 
-fn apply(publisher: Publisher, request: Request, id: Str) -> Response {
+data Resolution { record: LiveId, field: FieldName?, choice: Side }
+data Resolutions is Json { resolutions: List<Resolution> }
+
+fn resolve(
+  publisher: Publisher,
+  request: Request,
+  id: Str,
+  expected: Expected,
+  given: Resolutions,
+) -> Response {
+  database.write(request, publisher.caller, (state, _) => {
+    header = unapplied(state, id)
+    expected.check(header.version)
+
+    var steps = state.steps_of(id), misfits = List<LiveId>()
+    for Resolution { record, field, choice } in given.resolutions {
+      if not (steps.has(record) and steps[record].choose(field, choice)) { misfits.push(record) }
+    }
+
+    refusal.if_any(misfits, :no_such_conflict)
+    for record in Set.of(given.resolutions.map(resolution => resolution.record)) {
+      state.steps.put((id, record), steps[record])
+    }
+
+    state.plans.put(id, Plan { ..header, version: header.version + 1 })
+    http.json_of(200, plan_view.of(state, id))
+  })
+}
+
+fn apply(publisher: Publisher, request: Request, id: Str, expected: Expected) -> Response {
   database.write(request, publisher.caller, (state, tx) => {
     header = unapplied(state, id)
+    expected.check(header.version)
     promotion.apply(edit state, state.steps_of(id))
     applied = Plan { ..header, progress: :applied(stamp(tx)) }
     state.plans.put(id, applied)

@@ -3,12 +3,13 @@ import error
 import json { Json }
 import server/http { Request, Response }
 
-pub table Reason | message: Literal {
-  broken_link    | "a link would lead to a record that isn't there"
-  linked_to      | "other records link to one that would be removed"
-  no_such_record | "a selected record isn't in staging"
-  stale          | "records have changed since the plan was prepared, so prepare another"
-  unresolved     | "the plan has conflicts that aren't resolved"
+pub table Reason   | message: Literal {
+  broken_link      | "a link would lead to a record that isn't there"
+  linked_to        | "other records link to one that would be removed"
+  no_such_record   | "a selected record isn't in staging"
+  stale            | "records have changed since the plan was prepared, so prepare another"
+  unresolved       | "the plan has conflicts that aren't resolved"
+  no_such_conflict | "the plan has no such conflict"
 }
 
 // Fails with 409 unless `records` is empty.
