@@ -97,3 +97,5 @@ pub fn choose(client: TestClient, plan: Str, record: Str, name: Str?, side: Str)
   if name is some(named) { resolution = resolution.put("field", named) }
   client.post("{plan}/resolve", field("resolutions", "[{resolution.finish()}]"))
 }
+
+pub fn undo(client: TestClient, plan: Str) -> Reply { client.post("{plan}/reverse", "") }

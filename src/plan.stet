@@ -11,7 +11,7 @@ pub data Stamp { member_id: Text, name: Text, at: Moment }
 pub Stamp is Json
 
 // Each case has the stamps of all that has been done to the plan since it was prepared.
-pub type Progress = prepared | applied(Stamp)
+pub type Progress = prepared | applied(Stamp) | reversed(applied: Stamp, reversed: Stamp)
 
 // The version goes up whenever choices are made, so a publisher can be sure to apply what they saw.
 pub data Plan { version: Int = 1, prepared: Stamp, progress: Progress = :prepared }
@@ -63,7 +63,7 @@ pub fn Step.needs(self) -> List<LiveId> {
 }
 
 // Returns the record as this step leaves it.
-pub fn Step.after(self) -> Live {
+pub fn Step.after(self, plan_id: Str) -> Live {
   claim result.is_published() and result.version > @before.version
   claim result.baseline == @staged
 
@@ -82,6 +82,49 @@ pub fn Step.after(self) -> Live {
     status: :published,
     fields: @merged(),
     baseline: @staged,
+    promoted_by: plan_id,
+  }
+}
+
+// Returns the record with this step taken back, or none if that would lose a later emergency edit.
+// A record that has since been taken down stays down, and keeps such edits for when it comes back.
+pub fn Step.undone(self, current: Live) -> Live? {
+  claim if current.fields == @merged() { result is not none }
+  claim if result is some(undone) {
+    undone.version > current.version
+      and undone.baseline == @before.baseline
+      and undone.status == if current.is_published() { @before.status } else { current.status }
+  }
+
+  // A field goes back unless it has been edited since.
+  claim if result is some(undone) {
+    every name: FieldName {
+      undone.fields.get(name)
+        == if current.fields.get(name) == @merged().get(name) {
+          @before.fields.get(name)
+        } else {
+          current.fields.get(name)
+        }
+    }
+  }
+
+  // Nor is an edit lost by removing the record that has it.
+  claim if result is some(undone) and current.is_published() and not undone.is_published() {
+    current.fields == @merged()
+  }
+
+  // This is a promotion of the old values, with those that the step wrote as its baseline.
+  applied = @merged()
+  comparison = Comparison { baseline: applied, staged: @before.fields, live: current.fields }
+  if current.is_published() and current.fields != applied {
+    if not @before.is_published() or not comparison.conflicts().is_empty() { return none }
+  }
+
+  Live {
+    ..@before,
+    version: current.version + 1,
+    status: if current.is_published() { @before.status } else { current.status },
+    fields: comparison.merged(Map()),
   }
 }
 

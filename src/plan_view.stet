@@ -8,9 +8,17 @@ import ./plan { Conflict, Plan, Stamp, Step }
 import ./promotion
 import ./state { State }
 
-pub type Status = prepared | applied
+pub type Status = prepared | applied | reversed
 
-pub data Summary { id: Text, version: Int, status: Status, prepared: Stamp, applied: Stamp? = none }
+pub data Summary {
+  id: Text,
+  version: Int,
+  status: Status,
+  prepared: Stamp,
+  applied: Stamp? = none,
+  reversed: Stamp? = none,
+}
+
 pub Summary is Json
 
 pub data PlanView {
@@ -49,6 +57,7 @@ pub fn summary(id: Str, header: Plan) -> Summary {
   match header.progress {
     :prepared => base
     :applied(applied) => Summary { ..base, status: :applied, applied }
+    :reversed(applied, reversed) => Summary { ..base, status: :reversed, applied, reversed }
   }
 }
 

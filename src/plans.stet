@@ -22,6 +22,7 @@ pub fn add_routes(edit router: http.Router<Text>) {
   router.write("DELETE /plans/:id", discard)
   router.write("POST /plans/:id/resolve", resolve)
   router.write("POST /plans/:id/apply", apply)
+  router.write("POST /plans/:id/reverse", reverse_plan)
 }
 
 data PlansView is Json { plans: List<Summary>, next: Text? }
@@ -113,9 +114,26 @@ fn apply(publisher: Publisher, request: Request, id: Str, expected: Expected) ->
   database.write(request, publisher.caller, (state, tx) => {
     header = unapplied(state, id)
     expected.check(header.version)
-    promotion.apply(edit state, state.steps_of(id))
+    promotion.apply(edit state, id, state.steps_of(id))
     applied = Plan { ..header, progress: :applied(stamp(tx)) }
     state.plans.put(id, applied)
     http.json_of(200, plan_view.summary(id, applied))
+  })
+}
+
+fn reverse_plan(publisher: Publisher, request: Request, id: Str) -> Response {
+  database.write(request, publisher.caller, (state, tx) => {
+    header = error.found(state.plans.get(id))
+    applied = match header.progress {
+      :applied(applied) => applied
+      :prepared => fail error.conflict("the plan hasn't been applied", code: "not_applied")
+      :reversed(_, _) =>
+        fail error.conflict("the plan has already been reversed", code: "already_reversed")
+    }
+
+    promotion.reverse_plan(edit state, id, state.steps_of(id))
+    reversed = Plan { ..header, progress: :reversed(applied, stamp(tx)) }
+    state.plans.put(id, reversed)
+    http.json_of(200, plan_view.summary(id, reversed))
   })
 }

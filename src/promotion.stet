@@ -1,4 +1,5 @@
-// Applies a plan to production.
+// Applies a plan to production, and reverses it. Either may fail after it has edited the state, so
+// call them in a change, which then saves nothing.
 import ./content { LiveId }
 import ./plan { Step, Steps }
 import ./production
@@ -28,8 +29,7 @@ pub fn changed_since(state: State, steps: Steps) -> List<Text> {
   changed
 }
 
-// This may fail after it has edited `state`, so call it in a change, which then saves nothing.
-pub fn apply(edit state: State, steps: Steps) {
+pub fn apply(edit state: State, plan_id: Str, steps: Steps) {
   claim if succeeds {
     every id, step in steps { is_as_prepared(old state, id, step) }
   }
@@ -38,6 +38,26 @@ pub fn apply(edit state: State, steps: Steps) {
   refusal.if_any(plan.open_conflicts(steps).map(conflict => conflict.record), :unresolved)
 
   written = plan.written(steps)
-  for id in written { state.production.put(id, steps[id].after()) }
+  for id in written { state.production.put(id, steps[id].after(plan_id)) }
+  production.check_links(state, written)
+}
+
+// Staging is left alone, so the same changes can be promoted again.
+pub fn reverse_plan(edit state: State, plan_id: Str, steps: Steps) {
+  written = plan.written(steps)
+  var superseded = List<LiveId>(), edited = List<LiveId>()
+  for id in written {
+    current = state.production.get(id) else panic("a promoted record has no row")
+    if current.promoted_by != plan_id {
+      superseded.push(id)
+    } else if steps[id].undone(current) is some(undone) {
+      state.production.put(id, undone)
+    } else {
+      edited.push(id)
+    }
+  }
+
+  refusal.if_any(superseded, :superseded)
+  refusal.if_any(edited, :edited_since)
   production.check_links(state, written)
 }

@@ -1,7 +1,7 @@
 import server/scenarios
 import ./helpers {
   add_live, add_member, expect_refusal, field, fields_of, link, live_count, live_id, path_of,
-  prepare, promote, set, stage, with_server,
+  prepare, promote, set, stage, undo, with_server,
 }
 
 with scenarios
@@ -103,5 +103,85 @@ test "a plan can be discarded by its maker or a publisher, until it's applied" {
     }
 
     expect pat.delete(promote(pat, [page])).status() == 409
+  })
+}
+
+test "a reversal removes what the plan created, and it can all be promoted again" {
+  with_server(() => {
+    (ed, pat) = (add_member("ed", :editor), add_member("pat", :publisher))
+    (menu, staged_menu) = add_live(pat, `{"title":"Old"}`)
+    page = stage(ed, field("menu", link(staged_menu)))
+    set(ed, staged_menu, "\{\"title\":null,\"first\":{link(page)}}")
+
+    path = prepare(ed, [staged_menu])
+    expect undo(pat, path).text_at("error") == "not_applied"
+    _ = helpers.apply(pat, path)
+    expect undo(ed, path).status() == 403
+    expect undo(pat, path).text_at("reversed.name") == "pat"
+    expect fields_of(ed, menu) == `{"title":"Old"}` and live_count(ed) == 1
+    expect undo(pat, path).text_at("error") == "already_reversed"
+    expect helpers.apply(pat, path).text_at("error") == "already_applied"
+
+    _ = promote(pat, [staged_menu])
+    expect fields_of(ed, menu) == field("first", link(live_id(ed, page))) and live_count(ed) == 2
+  })
+}
+
+test "a reversal keeps later edits to other fields, and won't overwrite one" {
+  with_server(() => {
+    pat = add_member("pat", :publisher)
+    (page, staged) = add_live(pat, `{"a":1,"b":1}`)
+    set(pat, staged, `{"a":2}`)
+    path = promote(pat, [staged])
+    set(pat, page, `{"a":3,"b":3}`)
+    expect_refusal(undo(pat, path), "edited_since", [page])
+
+    set(pat, page, `{"a":2}`)
+    expect undo(pat, path).status() == 200 and fields_of(pat, page) == `{"a":1,"b":3}`
+  })
+}
+
+test "a reversal won't remove a record that has since been edited or linked to" {
+  with_server(() => {
+    pat = add_member("pat", :publisher)
+    staged = stage(pat, `{}`)
+    (path, page) = (promote(pat, [staged]), live_id(pat, staged))
+    set(pat, page, `{"note":"Recall"}`)
+    expect_refusal(undo(pat, path), "edited_since", [page])
+
+    set(pat, page, `{"note":null}`)
+    (menu, _) = add_live(pat, field("first", link(page)))
+    expect_refusal(undo(pat, path), "linked_to", [menu])
+    expect live_count(pat) == 2
+  })
+}
+
+test "a reversal brings back neither a record that was taken down, nor a link to it" {
+  with_server(() => {
+    pat = add_member("pat", :publisher)
+    (offer, staged_offer) = add_live(pat, `{"a":1}`)
+    (_, staged_menu) = add_live(pat, field("first", link(offer)))
+    set(pat, staged_menu, `{"first":null}`)
+    set(pat, staged_offer, `{"a":2}`)
+    (for_menu, for_offer) = (promote(pat, [staged_menu]), promote(pat, [staged_offer]))
+    expect pat.delete(path_of(offer)).status() == 204
+
+    expect_refusal(undo(pat, for_menu), "broken_link", [offer])
+    expect undo(pat, for_offer).status() == 200 and live_count(pat) == 1
+  })
+}
+
+test "plans that share a record are reversed from the latest back" {
+  with_server(() => {
+    pat = add_member("pat", :publisher)
+    (page, staged) = add_live(pat, `{"a":1}`)
+    set(pat, staged, `{"a":2}`)
+    first = promote(pat, [staged])
+    set(pat, staged, `{"b":2}`)
+    second = promote(pat, [staged])
+
+    expect_refusal(undo(pat, first), "superseded", [page])
+    for path in [second, first] { expect undo(pat, path).status() == 200 }
+    expect fields_of(pat, page) == `{"a":1}`
   })
 }

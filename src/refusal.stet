@@ -10,6 +10,8 @@ pub table Reason   | message: Literal {
   stale            | "records have changed since the plan was prepared, so prepare another"
   unresolved       | "the plan has conflicts that aren't resolved"
   no_such_conflict | "the plan has no such conflict"
+  superseded       | "a later plan has promoted the same records, so reverse that one first"
+  edited_since     | "reversing the plan would lose edits that were made in production since"
 }
 
 // Fails with 409 unless `records` is empty.

@@ -117,11 +117,11 @@ fn plan_rules(before: State, after: State, edit tx: Tx) {
 
   in_order = plans.all_changes(before.plans, (_, was, now) => match (was?.progress, now?.progress) {
     (none, some(:prepared)) | (some(:prepared), none) | (some(:prepared), some(:prepared)) => true
-    (some(:prepared), some(:applied(_))) => true
+    (some(:prepared), some(:applied(_))) | (some(:applied(_)), some(:reversed(_, _))) => true
     else => false
   })
 
-  tx.guard_rule("a plan is applied at most once, and is then kept", in_order)
+  tx.guard_rule("a plan is applied and reversed at most once, and is then kept", in_order)
 
   steps_are_fixed = steps.all_changes(before.steps, ((id, _), _, _) => {
     before.plans.get(id)?.progress is none | some(:prepared)

@@ -53,6 +53,7 @@ fn is_allowed(role: Role, make_edit: fn(edit State)) -> Bool {
 
   put_plan(edit before, "prepared", :prepared)
   put_plan(edit before, "applied", :applied(stamp()))
+  put_plan(edit before, "reversed", :reversed(stamp(), stamp()))
 
   var after = copy before, tx = saved_state.fake_tx("someone", Moment.epoch(), role.level)
   make_edit(edit after)
@@ -90,10 +91,15 @@ test "each change in production raises the record's version" {
   expect not is_allowed(:publisher, state => state.production.remove(live_id(2)))
 }
 
-test "a plan is applied at most once, and is then kept" {
+test "a plan is applied and reversed at most once, and is then kept" {
   expect is_allowed(:publisher, state => put_plan(edit state, "prepared", :applied(stamp())))
   expect not is_allowed(:publisher, state => put_plan(edit state, "applied", :prepared))
   expect not is_allowed(:publisher, state => state.plans.remove("applied"))
+
+  reversed = Progress.reversed(stamp(), stamp())
+  expect is_allowed(:publisher, state => put_plan(edit state, "applied", reversed))
+  expect not is_allowed(:publisher, state => put_plan(edit state, "prepared", reversed))
+  expect not is_allowed(:publisher, state => put_plan(edit state, "reversed", :applied(stamp())))
 }
 
 test "a plan's steps don't change once it's applied" {
