@@ -1,10 +1,13 @@
 // Tests of the whole server: against a model, with several callers at once, and with faults.
 import json
 import random
+import tasks
+import server/access_test { Customer }
+import server/request_search
 import server/scenarios { TestClient, kill, start }
 import ./helpers {
-  add_member, apply, choose, field, link, live_id, patch, path_of, plan_for, stage, undo,
-  with_server,
+  add_live, add_member, apply, fields_of, live_count, prepare, promote, set, signed_in, choose,
+  field, link, live_id, patch, path_of, plan_for, stage, undo, with_server,
 }
 import ./model { Cell, Site, record_count }
 
@@ -107,4 +110,103 @@ test "the server agrees with a plain model of a site" (seed: u32) {
       expect_same_production(pat, site, live_ids)
     }
   })
+}
+
+// Stages two pages that link to each other, and returns their ids.
+fn stage_circle(client: TestClient) -> (Text, Text) {
+  first = stage(client, `{}`)
+  second = stage(client, field("next", link(first)))
+  set(client, first, field("next", link(second)))
+  (first, second)
+}
+
+test "when publishers apply overlapping plans at once, only one gets through" {
+  with_server(() => {
+    (pat, sam) = (add_member("pat", :publisher), add_member("sam", :publisher))
+    (first, second) = stage_circle(pat)
+    (one, other) = (prepare(pat, [first]), prepare(sam, [second]))
+    tries = [(pat, one), (sam, one), (sam, other)]
+    statuses =
+      simulate(only: [], () => tasks.map_index(3, i => apply(tries[i].0, tries[i].1).status()))
+    expect statuses.sorted() == [200, 409, 409] and live_count(pat) == 2
+  })
+}
+
+test "an emergency edit that races with a promotion or a reversal is never lost" {
+  with_server(() => {
+    (pat, sam) = (add_member("pat", :publisher), add_member("sam", :publisher))
+    (page, staged) = add_live(pat, `{"a":1}`)
+    set(pat, staged, `{"a":2}`)
+    is_reversal = each(false, true)
+    plan = if is_reversal { promote(pat, [staged]) } else { prepare(pat, [staged]) }
+    statuses = simulate(only: [], () => tasks.map_index(2, i => {
+      if i == 0 { return patch(sam, page, `{"a":3}`).status() }
+      if is_reversal { undo(pat, plan).status() } else { apply(pat, plan).status() }
+    }))
+
+    expect statuses[0] == 200 and fields_of(pat, page) == `{"a":3}`
+    done = if is_reversal { "reversed" } else { "applied" }
+    expect (statuses[1] == 200) == (pat.get(plan).text_at("status") == done)
+  })
+}
+
+// This runs many times, with a crash, a power loss or a bad disk at each write and sync in turn.
+test "whatever fails, a plan is applied and reversed whole or not at all" {
+  with_server(() => {
+    pat = add_member("pat", :publisher)
+    plan = prepare(pat, [stage_circle(pat).0])
+    (applier, reverser) =
+      (pat.with_header("idempotency-key", "a"), pat.with_header("idempotency-key", "r"))
+    (applied, reversed) = simulate(() => (apply(applier, plan), undo(reverser, plan)))
+
+    status = pat.get(plan).text_at("status")
+    expect live_count(pat) == if status == "applied" { 2 } else { 0 }
+    if applied.end is :status(200) { expect status != "prepared" }
+    if reversed.end is :status(200) { expect status == "reversed" }
+
+    // A client that got no reply tries again.
+    expect apply(applier, plan).status() == 200 and undo(reverser, plan).status() == 200
+    expect live_count(pat) == 0
+  })
+}
+
+// The next two tests find each route by themselves. This leaves plans in each state for them.
+fn set_up_team(name: Str) -> Customer {
+  (ed, pat) = (add_member("{name}-ed", :editor), add_member("{name}-pat", :publisher))
+  (admin, spare) = (signed_in("admin"), signed_in("{name}-ed"))
+  (page, staged) = add_live(pat, field("title", json.quote(name)))
+  (first, _) = stage_circle(ed)
+  _ = undo(pat, promote(pat, [first]))
+  _ = promote(pat, [first])
+  set(ed, staged, field("title", link(first)))
+  set(pat, page, `{"title":"Recall"}`)
+  resolved = prepare(ed, [staged])
+  for side in ["staging", "production"] { _ = choose(pat, resolved, page, "title", side) }
+  keep = json.object().put("record", page).put("field", "title").put("choice", "production")
+  _ = pat.post("{resolved}/resolve?version=3", field("resolutions", "[{keep.finish()}]"))
+  _ = pat.post("{prepare(ed, [stage(ed, `{}`)])}/apply?version=1", "")
+  _ = ed.delete(path_of(stage(ed, `{}`)))
+  _ = (add_live(pat, `{}`), stage(ed, `{}`))
+  _ = spare.post("/logout", "")
+
+  Customer {
+    people: [admin, pat, ed],
+    refused: [
+      (ed, "POST PATCH DELETE /production/*"),
+      (ed, "POST /plans/:id/*"),
+      (ed, "/members/*"),
+      (pat, "/members/*"),
+      (spare, "/* except /login /healthz"),
+    ],
+  }
+}
+
+test "each route refuses strangers, and the roles that may not use it" {
+  set_time_limit(5m)
+  access_test.run(with_server, set_up_team, [:shared("/*")])
+}
+
+test "no sequence of requests breaks a rule" (seed: request_search.Seed) {
+  set_time_limit(5m)
+  request_search.run(with_server, seed, set_up_team)
 }
