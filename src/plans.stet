@@ -17,12 +17,16 @@ import ./state { database, State }
 
 pub fn add_routes(edit router: http.Router<Text>) {
   router.read("GET /plans", list)
-  router.read("GET /plans/:id", show)
-  router.write("POST /plans", prepare)
-  router.write("DELETE /plans/:id", discard)
-  router.write("POST /plans/:id/resolve", resolve)
-  router.write("POST /plans/:id/apply", apply)
-  router.write("POST /plans/:id/reverse", reverse_plan)
+
+  // The largest plan takes about half a second, and is too near the usual limit on memory.
+  router.with(http.Options { cpu: 10s, memory: 1 << 30 }, group => {
+    group.read("GET /plans/:id", show)
+    group.write("POST /plans", prepare)
+    group.write("DELETE /plans/:id", discard)
+    group.write("POST /plans/:id/resolve", resolve)
+    group.write("POST /plans/:id/apply", apply)
+    group.write("POST /plans/:id/reverse", reverse_plan)
+  })
 }
 
 data PlansView is Json { plans: List<Summary>, next: Text? }

@@ -1,0 +1,136 @@
+#!/usr/bin/env python3
+"""Runs the largest plans that the limits allow through the built server, and kills it midway."""
+import http.client
+import json
+import os
+import subprocess
+import time
+from concurrent.futures import ThreadPoolExecutor
+
+PASSWORD = "a long password"
+MAX_RECORDS, MAX_PLAN_SIZE, OVERHEAD = 5_000, 20_000_000, 100
+
+
+class Server:
+    def __init__(self, folder):
+        self.env = dict(os.environ, DATA=folder, ADMIN_NAME="admin", ADMIN_PASSWORD=PASSWORD)
+        self.headers = {"content-type": "application/json"}
+
+    def __enter__(self):
+        self.start()
+        token = self.call("POST", "/login", {"name": "admin", "password": PASSWORD})["token"]
+        self.headers["authorization"] = f"Bearer {token}"
+        return self
+
+    def __exit__(self, *_):
+        self.kill()
+
+    def start(self):
+        self.process = subprocess.Popen([os.environ["PROGRAM"]], env=self.env, stdout=subprocess.PIPE)
+        assert self.process.stdout.readline(), "the server didn't start"
+
+    def kill(self):
+        self.process.kill()
+        self.process.wait()
+
+    def call(self, method, path, body=None, status=200):
+        connection = http.client.HTTPConnection("127.0.0.1", int(os.environ["PORT"]), timeout=60)
+        connection.request(method, path, None if body is None else json.dumps(body), self.headers)
+        reply = connection.getresponse()
+        text = reply.read()
+        connection.close()
+        assert reply.status == status, f"{method} {path}: {reply.status} {text[:300]}"
+        return json.loads(text) if text else None
+
+    def timed(self, method, path, body=None, status=200):
+        began = time.monotonic()
+        reply = self.call(method, path, body, status)
+        print(f"  {method} {path}: {time.monotonic() - began:.2f} s", flush=True)
+        return reply
+
+    def stage(self, count):
+        new = {"kind": "page", "fields": {}}
+        return in_parallel(lambda _: self.call("POST", "/staging/records", new, 201), range(count))
+
+    def patch(self, environment, edits):
+        path = f"/{environment}/records/"
+        in_parallel(lambda id: self.call("PATCH", path + id, {"fields": edits[id]}), edits)
+
+    def production(self):
+        records, cursor = {}, ""
+        while cursor is not None:
+            page = self.call("GET", f"/production/records?limit=200&from={cursor}")
+            records.update((record["id"], record["fields"]) for record in page["records"])
+            cursor = page.get("next")
+        return records
+
+
+def in_parallel(work, items):
+    with ThreadPoolExecutor(8) as pool:
+        return list(pool.map(work, items))
+
+
+def circle(server, count, fields_for):
+    """Promotes and reverses `count` pages in a circle, the whole of which one page needs."""
+    pages = server.stage(count)
+
+    def site(key):
+        ids = [page[key] for page in pages]
+        return {ids[at]: fields_for(lambda n: {"link": ids[(at + n) % count]}) for at in range(count)}
+
+    server.patch("staging", site("id"))
+    plan = server.timed("POST", "/plans", {"records": [pages[0]["id"]]}, 201)
+    assert len(plan["records"]) == count
+
+    extra = server.call("POST", "/staging/records", {"kind": "page", "fields": {"a": "x" * 499_000}}, 201)
+    server.call("POST", "/plans", {"records": [pages[0]["id"], extra["id"]]}, 413)
+
+    path = f"/plans/{plan['id']}"
+    server.timed("GET", path)
+    server.timed("POST", f"{path}/apply")
+    server.kill()
+    server.start()
+    assert server.production() == site("live_id")
+    server.timed("POST", f"{path}/reverse")
+    assert server.production() == {}
+
+
+def most_records(server):
+    circle(server, MAX_RECORDS, lambda link: {"body": "x" * 3_700, "next": link(1)})
+
+
+def most_links(server):
+    per_page = (MAX_PLAN_SIZE // MAX_RECORDS - 105) // OVERHEAD
+    circle(server, MAX_RECORDS, lambda link: {"items": [link(n + 1) for n in range(per_page)]})
+
+
+def largest_records(server):
+    circle(server, 40, lambda link: {"body": "x" * 499_000, "next": link(1)})
+
+
+def most_conflicts(server):
+    names = [f"{n:04}" for n in range(4_800)]
+    pages = server.stage(MAX_PLAN_SIZE // (2 * len(names) * (OVERHEAD + 4)))
+    selection = {"records": [page["id"] for page in pages]}
+    server.call("POST", f"/plans/{server.call('POST', '/plans', selection, 201)['id']}/apply")
+    server.patch("staging", {page["id"]: dict.fromkeys(names, 1) for page in pages})
+    server.patch("production", {page["live_id"]: dict.fromkeys(names, 2) for page in pages})
+    before = server.production()
+
+    plan = server.timed("POST", "/plans", selection, 201)
+    path, conflicts = f"/plans/{plan['id']}", plan["conflicts"]
+    assert len(conflicts) == len(pages) * len(names)
+    for at in range(0, len(conflicts), 10_000):
+        batch = [dict(conflict, choice="staging") for conflict in conflicts[at : at + 10_000]]
+        server.timed("POST", f"{path}/resolve", {"resolutions": batch})
+
+    server.timed("POST", f"{path}/apply")
+    assert server.production() == {page["live_id"]: dict.fromkeys(names, 1) for page in pages}
+    server.timed("POST", f"{path}/reverse")
+    assert server.production() == before
+
+
+for case in [most_records, most_links, largest_records, most_conflicts]:
+    print(case.__name__, flush=True)
+    with Server(case.__name__) as running:
+        case(running)
