@@ -186,7 +186,9 @@ fn set_up_team(name: Str) -> Customer {
   _ = pat.post("{resolved}/resolve?version=3", field("resolutions", "[{keep.finish()}]"))
   _ = pat.post("{prepare(ed, [stage(ed, `{}`)])}/apply?version=1", "")
   _ = ed.delete(path_of(stage(ed, `{}`)))
-  _ = (add_live(pat, `{}`), stage(ed, `{}`))
+  _ = pat.delete("{path_of(add_live(pat, `{}`).0)}?version=1")
+  _ = pat.patch("{path_of(add_live(pat, `{"a":1}`).0)}?version=1", `{"fields":{"a":1}}`)
+  _ = stage(ed, `{}`)
   _ = spare.post("/logout", "")
 
   Customer {

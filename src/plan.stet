@@ -1,5 +1,8 @@
 // A plan, and what it would do. A plan keeps its own copy of all that it compared, so nothing here
 // reads the stored records.
+//
+// A reversal works out again what its plan wrote. So a release that changes how steps are merged
+// has to keep the old way for plans that are already applied.
 import json { Json }
 import ./content { FieldName, Fields, LiveId, StagingId }
 import ./live { Live }
@@ -13,7 +16,7 @@ pub Stamp is Json
 // Each case has the stamps of all that has been done to the plan since it was prepared.
 pub type Progress = prepared | applied(Stamp) | reversed(applied: Stamp, reversed: Stamp)
 
-// The version goes up whenever choices are made, so a publisher can be sure to apply what they saw.
+// The version goes up when a choice changes, so a publisher can be sure to apply what they saw.
 pub data Plan { version: Int = 1, prepared: Stamp, progress: Progress = :prepared }
 
 // A plan has one step for each record.

@@ -105,11 +105,12 @@ fn resolve(
     }
 
     refusal.if_any(misfits, :no_such_conflict)
-    for record in Set.of(given.resolutions.map(resolution => resolution.record)) {
-      state.steps.put((id, record), steps[record])
+    changed = steps.filter((record, step) => state.steps.get((id, record)) != step)
+    for record, step in changed { state.steps.put((id, record), step) }
+    if not changed.is_empty() {
+      state.plans.put(id, Plan { ..header, version: header.version + 1 })
     }
 
-    state.plans.put(id, Plan { ..header, version: header.version + 1 })
     http.json_of(200, plan_view.of(state, id))
   })
 }

@@ -40,7 +40,10 @@ test "a publisher can insist on the choices that they saw" {
 
     path = helpers.prepare(pat, [staged])
     seen = choose(pat, path, page, "a", "production").int_at("version")
+    expect choose(sam, path, page, "a", "production").int_at("version") == seen
     _ = choose(sam, path, page, "a", "staging")
+    expect pat.post("{path}/resolve?version={seen}", `{"resolutions":[]}`).status() == 409
+    expect pat.post("{path}/resolve?version={seen + 1}", `{"resolutions":[]}`).status() == 200
     expect pat.post("{path}/apply?version={seen}", "").text_at("error") == "wrong_version"
     expect pat.post("{path}/apply?version={seen + 1}", "").status() == 200
     expect fields_of(pat, page) == `{"a":2}`
