@@ -24,3 +24,42 @@
 5. Reversing a plan puts back what it changed, and loses no edit that was made since.
 6. Only a publisher changes production.
 7. A plan is applied whole or not at all, and at most once, even if the server crashes.
+
+## Other rules
+
+**Records**
+- A record's kind never changes, and any kind may have any fields. A list is compared as a whole.
+- A link has to lead to a record in its own environment, so a circle is closed by a later edit. A
+  record that another links to can't be deleted or taken down.
+- Text, a label or a field's name that has a staging id in it is refused, in both environments,
+  since only links are translated.
+- A staging record's live id is reserved when it's made, and never changes.
+- A record that's made in production gets a copy in staging at once. Later emergency edits aren't
+  copied to staging.
+- A staging record can't be deleted while it's live.
+- A record that was taken down comes back only through a plan, with the same id and with its
+  emergency edits. Each plan that needs it asks again.
+- An edit that changes nothing leaves the version alone, and spoils no plan.
+
+**Plans**
+- A linked record that's already live isn't promoted unless it's selected, even if staging's differs.
+- A record that was gathered only for a link which loses its conflict is skipped.
+- After a conflict is resolved for production, the field counts as changed only in production, until
+  staging changes it again.
+- A record that was changed and changed back still makes a plan stale, and so does one that's skipped.
+- Choices can be changed until the plan is applied. A plan that would leave a link broken, as by
+  keeping a needed record down, is refused when it's applied.
+- Plans that changed the same record are reversed from the latest back.
+- A reversal leaves staging alone, so its changes show up in the next plan. A reversed plan can't be
+  applied again.
+- A reversal leaves a record that has been taken down as down, and is refused if it would break a link.
+- A plan is kept until it's discarded, and for good once it's applied.
+
+**Members and limits**
+- Only an admin adds members, and an admin can't change or remove another admin. Removing a member
+  keeps their records and plans. Members are trusted staff, so they have no quotas.
+- A record's size is the bytes of its names, texts and labels, plus 100 for each field and each item
+  of a list. An edit can't take it over 500,000. A field's name has up to 100 bytes, and a request's
+  body up to 1 MiB.
+- A plan has at most 5,000 records. Their sizes in staging, in production and at the last promotion
+  may add up to 20,000,000.
