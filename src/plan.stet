@@ -71,11 +71,13 @@ pub fn Step.after(self, plan_id: Str) -> Live {
   claim result.baseline == @staged
 
   // A value that differs from its baseline is an emergency edit. It's lost only if staging has
-  // changed the field too, and a publisher chose that.
+  // changed the field too, and a publisher chose that. Every other field gets staging's value.
   claim every name: FieldName {
     if @before.fields.get(name) != @before.baseline.get(name) {
       result.fields.get(name) == @before.fields.get(name)
         or (@choices.get(name) == :staging and @staged.get(name) != @before.baseline.get(name))
+    } else {
+      result.fields.get(name) == @staged.get(name)
     }
   }
 
