@@ -52,7 +52,9 @@
 - Plans that changed the same record are reversed from the latest back.
 - A reversal leaves staging alone, so its changes show up in the next plan. A reversed plan can't be
   applied again.
-- A reversal leaves a record that has been taken down as down, and is refused if it would break a link.
+- A field that was put back to its old value by hand doesn't stop a reversal.
+- A reversal leaves a record that has been taken down as down, with any edits made since the plan.
+- A reversal is refused if it would break a link.
 - A plan is kept until it's discarded, and for good once it's applied.
 
 **Members and limits**

@@ -4,7 +4,7 @@
 // A reversal works out again what its plan wrote. So a release that changes how steps are merged
 // has to keep the old way for plans that are already applied.
 import json { Json }
-import ./content { FieldName, Fields, LiveId, StagingId }
+import ./content { FieldName, Fields, LiveId, StagingId, Value }
 import ./live { Live }
 import ./merge { Choices, Comparison, Side }
 import ./reach
@@ -42,7 +42,22 @@ pub fn Step.size(self) -> Int {
   content.size_of(@staged) + content.size_of(@before.fields) + content.size_of(@before.baseline)
 }
 
-pub fn Step.merged(self) -> Fields<LiveId> { @comparison().merged(@choices) }
+// The value that a field has in production once the step is applied.
+pub spec fn Step.outcome(self, name: FieldName) -> Value<LiveId>? {
+  (baseline, staged, live) =
+    (@before.baseline.get(name), @staged.get(name), @before.fields.get(name))
+  if staged != baseline and (live == baseline or @choices.get(name) == :staging) {
+    staged
+  } else {
+    live
+  }
+}
+
+pub fn Step.merged(self) -> Fields<LiveId> {
+  claim every name: FieldName { result.get(name) == @outcome(name) }
+
+  @comparison().merged(@choices)
+}
 
 fn Step.stays_down(self) -> Bool {
   @before.status is :taken_down and @takedown_choice == :production
@@ -91,25 +106,39 @@ pub fn Step.after(self, plan_id: Str) -> Live {
   }
 }
 
+// A later edit is in a reversal's way if the reversal would remove its record, or if it gave a
+// third value to a field that the step changed. A record that's down keeps any such edits.
+pub spec fn Step.is_blocked_by(self, current: Live) -> Bool {
+  current.is_published() and any name: FieldName {
+    (was, wrote, now) = (@before.fields.get(name), @outcome(name), current.fields.get(name))
+    now != wrote and (not @before.is_published() or (was != wrote and now != was))
+  }
+}
+
+// Each field goes back unless it has been edited since, and a record that's down stays down.
+pub spec fn Step.is_undone_in(self, current: Live, undone: Live) -> Bool {
+  undone.version > current.version
+    and undone.kind == @before.kind
+    and undone.baseline == @before.baseline
+    and undone.promoted_by == @before.promoted_by
+    and undone.status == (if current.is_published() { @before.status } else { current.status })
+    and every name: FieldName {
+      now = current.fields.get(name)
+      undone.fields.get(name) == if now == @outcome(name) { @before.fields.get(name) } else { now }
+    }
+}
+
 // Returns the record with this step taken back, or none if that would lose a later emergency edit.
 // A record that has since been taken down stays down, and keeps such edits for when it comes back.
 pub fn Step.undone(self, current: Live) -> Live? {
-  claim if current.fields == @merged() { result is not none }
-  claim if result is some(undone) {
-    undone.version > current.version
-      and undone.baseline == @before.baseline
-      and undone.status == if current.is_published() { @before.status } else { current.status }
-  }
+  claim (result is none) == @is_blocked_by(current)
+  claim if result is some(undone) { @is_undone_in(current, undone) }
 
-  // A field goes back unless it has been edited since.
-  claim if result is some(undone) {
+  // A live record is never half reversed: each field that the step changed has its old value.
+  claim if result is some(undone) and current.is_published() {
     every name: FieldName {
-      undone.fields.get(name)
-        == if current.fields.get(name) == @merged().get(name) {
-          @before.fields.get(name)
-        } else {
-          current.fields.get(name)
-        }
+      @outcome(name) == @before.fields.get(name)
+        or undone.fields.get(name) == @before.fields.get(name)
     }
   }
 
