@@ -46,8 +46,22 @@ pub Value<Id: Json> is Json { tag = :untagged }
 
 pub type Fields<Id> = Map<FieldName, Value<Id>>
 
+pub spec fn Value.links_to<Id: Equal>(self, target: Id) -> Bool {
+  match self {
+    :text(_) | :number(_) | :flag(_) => false
+    :link(to) => to.link == target
+    :list(items) => any item in items { item is :link(to) and to.link == target }
+  }
+}
+
+pub spec fn has_link<Id: Equal>(fields: Fields<Id>, target: Id) -> Bool {
+  any name: FieldName { fields.get(name) is some(value) and value.links_to(target) }
+}
+
 // Returns the target of each link, with any repeats.
-pub fn Value.links<Id: Copy>(self) -> List<Id> {
+pub fn Value.links<Id: Copy + Equal>(self) -> List<Id> {
+  claim every target: Id { result.has(target) == @links_to(target) }
+
   match self {
     :text(_) | :number(_) | :flag(_) => []
     :link(to) => [to.link]
@@ -55,10 +69,65 @@ pub fn Value.links<Id: Copy>(self) -> List<Id> {
   }
 }
 
-pub fn links_in<Id: Copy>(fields: Fields<Id>) -> List<Id> {
+pub fn links_in<Id: Copy + Equal>(fields: Fields<Id>) -> List<Id> {
+  claim every target: Id { result.has(target) == has_link(fields, target) }
+
   var targets = List<Id>()
-  for _, value in fields { targets.append(value.links()) }
+  for _, value in fields {
+    invariant every target: Id {
+      targets.has(target) == any name: FieldName {
+        not _rest.has(name) and fields.get(name) is some(done) and done.links_to(target)
+      }
+    }
+
+    targets.append(value.links())
+  }
+
   targets
+}
+
+// The two have the same fields, values, labels and lists, except that each link in `made` leads to
+// a record that `matches` the target of the link in the same place in `source`.
+pub spec fn is_translation<From, To>(
+  source: Fields<From>,
+  made: Fields<To>,
+  matches: fn(From, To) -> Bool,
+) -> Bool {
+  every name: FieldName {
+    match (source.get(name), made.get(name)) {
+      (none, none) => true
+      (some(was), some(now)) => is_same_value(was, now, matches)
+      else => false
+    }
+  }
+}
+
+spec fn is_same_value<From, To>(
+  source: Value<From>,
+  made: Value<To>,
+  matches: fn(From, To) -> Bool,
+) -> Bool {
+  match (source, made) {
+    (:text(was), :text(now)) => was == now
+    (:number(was), :number(now)) => was == now
+    (:flag(was), :flag(now)) => was == now
+    (:link(was), :link(now)) => matches(was.link, now.link) and was.label == now.label
+    (:list(was), :list(now)) => was.size == now.size
+      and every at in 0..was.size { is_same_item(was[at], now[at], matches) }
+    else => false
+  }
+}
+
+spec fn is_same_item<From, To>(
+  source: Item<From>,
+  made: Item<To>,
+  matches: fn(From, To) -> Bool,
+) -> Bool {
+  match (source, made) {
+    (:text(was), :text(now)) => was == now
+    (:link(was), :link(now)) => matches(was.link, now.link) and was.label == now.label
+    else => false
+  }
 }
 
 // Returns the same content, with each link leading to its target's counterpart.

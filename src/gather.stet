@@ -38,10 +38,7 @@ pub fn steps_for(state: State, selection: [StagingId]) -> Steps {
 
 fn step_for(state: State, id: StagingId, is_selected: Bool) -> (LiveId, Step) {
   record = state.staging.get(id) else panic("a gathered record isn't in staging")
-  staged = content.translated(record.fields, target => {
-    state.staging.read(target, linked => linked.live_id) else panic("a link in staging is broken")
-  })
-
+  staged = state.with_live_ids(record.fields)
   before = state.production.get(record.live_id) else live.never_published(record.kind)
   (
     record.live_id,

@@ -66,10 +66,7 @@ fn create(publisher: Publisher, request: Request, new: NewRecord<LiveId>) -> Res
     state.production.insert(id, record)
     check_links(state, [id])
 
-    copied = content.translated(fields, target => {
-      state.staging_id_of(target) else panic("a live record has no copy in staging")
-    })
-
+    copied = state.with_staging_ids(fields)
     state.staging.insert(content.new_staging_id(tx.new_id()), Staged {
       live_id: id,
       kind,

@@ -16,6 +16,10 @@ pub data StagedIndexes { live_id: store.Index<LiveId>, links_to: store.Index<Sta
 
 pub StagedIndexes is store.Indexes<StagingId, Staged> {
   fn add_keys(edit self, _id: StagingId, record: Staged) {
+    claim every key: LiveId {
+      @live_id.has(key) == ((old @live_id).has(key) or key == record.live_id)
+    }
+
     @live_id.add_unique(record.live_id)
     for target in content.links_in(record.fields) { @links_to.add(target) }
   }
@@ -46,7 +50,33 @@ pub fn State.is_live(self, id: LiveId) -> Bool {
 }
 
 pub fn State.staging_id_of(self, id: LiveId) -> StagingId? {
+  claim if result is some(found) {
+    @are_counterparts(found, id)
+  } else {
+    every other: StagingId { not @are_counterparts(other, id) }
+  }
+
   @staging.find(it => it.live_id, id)?.0
+}
+
+pub spec fn State.are_counterparts(self, staging_id: StagingId, live_id: LiveId) -> Bool {
+  @staging.row(staging_id)?.live_id == live_id
+}
+
+pub fn State.with_live_ids(self, fields: Fields<StagingId>) -> Fields<LiveId> {
+  claim content.is_translation(fields, result, (source, made) => @are_counterparts(source, made))
+
+  content.translated(fields, target => {
+    @staging.read(target, linked => linked.live_id) else panic("a link in staging is broken")
+  })
+}
+
+pub fn State.with_staging_ids(self, fields: Fields<LiveId>) -> Fields<StagingId> {
+  claim content.is_translation(fields, result, (source, made) => @are_counterparts(made, source))
+
+  content.translated(fields, target => {
+    @staging_id_of(target) else panic("a live record has no copy in staging")
+  })
 }
 
 pub fn State.steps_of(self, plan_id: Str) -> Steps {
