@@ -56,3 +56,26 @@ test "an emergency edit can't point at staging, or leave a link broken" {
     for id in [menu, page] { expect pat.delete(path_of(id)).status() == 204 }
   })
 }
+
+test "a staging id can't be pasted into any part of a record, in either environment" {
+  with_server(() => {
+    pat = add_member("pat", :publisher)
+    (page, staged) = add_live(pat, `{}`)
+    shapes = [
+      `{"a":"WORD"}`,
+      `{"WORD":1}`,
+      `{"a":["x","WORD"]}`,
+      `{"a":{"link":"ID","label":"WORD"}}`,
+      `{"a":[{"link":"ID","label":"WORD"}]}`,
+    ]
+
+    for (environment, id) in [("staging", staged), ("production", page)] {
+      for shape in shapes {
+        (fair, pasted) = (shape.replace("WORD", "top"), shape.replace("WORD", "/{staged}/"))
+        expect post_page(pat, environment, fair.replace("ID", id)).status() == 201
+        expect post_page(pat, environment, pasted.replace("ID", id)).status() == 400
+        expect patch(pat, id, pasted.replace("ID", id)).status() == 400
+      }
+    }
+  })
+}
