@@ -63,17 +63,60 @@ fn Step.stays_down(self) -> Bool {
   @before.status is :taken_down and @takedown_choice == :production
 }
 
+// A publisher has chosen not to bring the record back.
+pub spec fn Step.is_kept_down(self) -> Bool {
+  @before.status is :taken_down and @takedown_choice is some(:production)
+}
+
+// With no field, the conflict is that the record was taken down.
+pub spec fn Step.has_conflict(self, field: FieldName?) -> Bool {
+  name = field else return @before.status is :taken_down
+  (baseline, staged, live) =
+    (@before.baseline.get(name), @staged.get(name), @before.fields.get(name))
+  staged != baseline and live != baseline and staged != live
+}
+
+pub spec fn Step.choice(self, field: FieldName?) -> Side? {
+  if field is some(name) { @choices.get(name) } else { @takedown_choice }
+}
+
+pub spec fn Step.is_open(self, field: FieldName?) -> Bool {
+  @has_conflict(field) and @choice(field) is none
+}
+
+// The record will link to the target, or would if staging won a conflict that's still open.
+pub spec fn Step.may_link_to(self, target: LiveId) -> Bool {
+  opaque
+
+  not @is_kept_down() and any name: FieldName {
+    (@outcome(name) is some(value) and value.links_to(target))
+      or (@is_open(name) and @staged.get(name) is some(value) and value.links_to(target))
+  }
+}
+
 fn Step.open_fields(self) -> List<FieldName> {
+  claim every name: FieldName { result.has(name) == @is_open(name) }
+
   @comparison().conflicts().filter(name => not @choices.has(name))
 }
 
 // Returns what the record may link to once it's promoted, whichever way its open conflicts go. That
 // leaves out a link which staging still has, if an emergency edit has replaced it.
 pub fn Step.needs(self) -> List<LiveId> {
+  claim every target: LiveId { result.has(target) == @may_link_to(target) }
+
   if @stays_down() { return [] }
 
   var targets = content.links_in(@merged())
-  for name in @open_fields() {
+  open = @open_fields()
+  for at, name in open {
+    invariant every target: LiveId {
+      targets.has(target)
+        == (content.has_link(@merged(), target) or any done in 0..at {
+          @staged.get(open[done]) is some(value) and value.links_to(target)
+        })
+    }
+
     if @staged.get(name) is some(value) { targets.append(value.links()) }
   }
 
@@ -162,16 +205,69 @@ pub fn Step.undone(self, current: Live) -> Live? {
   }
 }
 
+// The set has each selected record, and all that its own records may link to.
+spec fn is_enough(ids: Set<LiveId>, steps: Steps) -> Bool {
+  every id, step in steps {
+    (ids.has(id) or not step.is_selected) and every target: LiveId {
+      if ids.has(id) and step.may_link_to(target) { ids.has(target) }
+    }
+  }
+}
+
+// No set is enough without this record. So a circle of drafts can't vouch for itself.
+pub spec fn is_needed(steps: Steps, id: LiveId) -> Bool {
+  opaque
+
+  every ids: Set<LiveId> {
+    if is_enough(ids, steps) { ids.has(id) }
+  }
+}
+
+// The record is needed, isn't kept down, and either isn't live or has changed in staging.
+pub spec fn is_written(steps: Steps, id: LiveId) -> Bool {
+  steps.get(id) is some(step)
+    and is_needed(steps, id)
+    and not step.is_kept_down()
+    and (step.before.status is not :published or step.staged != step.before.baseline)
+}
+
+// A conflict only has to be resolved if its record could go live.
+pub spec fn awaits_choice(steps: Steps, id: LiveId, field: FieldName?) -> Bool {
+  steps.get(id) is some(step)
+    and is_needed(steps, id)
+    and not step.is_kept_down()
+    and step.is_open(field)
+}
+
 // Returns the steps that count, given the choices so far. A record that was gathered for a link
 // drops out if that link loses its conflict.
 fn needed(steps: Steps) -> Set<LiveId> {
+  claim every id: LiveId { result.has(id) == is_needed(steps, id) }
+
   selected = steps.filter_map((id, step) => if step.is_selected { id } else { none })
   links = Map.of_pairs(steps.map((id, step) => (id, step.needs())))
-  Set.of(reach.reachable(selected, links))
+  prove every id: LiveId {
+    selected.has(id) == (steps.get(id) is some(step) and step.is_selected)
+  }
+
+  prove every id: LiveId, target: LiveId {
+    reach.leads(links, id, target) == (steps.get(id) is some(step) and step.may_link_to(target))
+  }
+
+  prove every ids: Set<LiveId> {
+    if is_enough(ids, steps) { reach.is_closed(ids, selected, links) }
+  }
+
+  found = Set.of(reach.reachable(selected, links))
+  prove is_enough(found, steps)
+  found
 }
 
 // Returns the records that applying the plan changes in production.
 pub fn written(steps: Steps) -> List<LiveId> {
+  claim every id: LiveId { result.has(id) == is_written(steps, id) }
+  claim result.all_distinct(id => id)
+
   wanted = needed(steps)
   steps.filter_map((id, step) => {
     is_up_to_date = step.before.is_published() and step.staged == step.before.baseline
@@ -184,15 +280,25 @@ pub data Conflict { record: LiveId, field: FieldName? }
 pub Conflict is Json
 
 pub fn open_conflicts(steps: Steps) -> List<Conflict> {
+  claim every conflict: Conflict {
+    result.has(conflict) == awaits_choice(steps, conflict.record, conflict.field)
+  }
+
   wanted = needed(steps)
   var open = List<Conflict>()
   for record, step in steps {
+    invariant every conflict: Conflict {
+      open.has(conflict)
+        == (not _rest.has(conflict.record)
+          and awaits_choice(steps, conflict.record, conflict.field))
+    }
+
     if not wanted.has(record) or step.stays_down() { continue }
     if step.before.status is :taken_down and step.takedown_choice is none {
       open.push(Conflict { record, field: none })
     }
 
-    for field in step.open_fields() { open.push(Conflict { record, field }) }
+    open.append(step.open_fields().map(field => Conflict { record, field }))
   }
 
   open
@@ -200,6 +306,13 @@ pub fn open_conflicts(steps: Steps) -> List<Conflict> {
 
 // Returns false if the step has no such conflict. A later choice replaces an earlier one.
 pub fn Step.choose(edit self, field: FieldName?, side: Side) -> Bool {
+  claim result == (old self).has_conflict(field)
+  claim every other: FieldName? {
+    @choice(other) == if result and other == field { some(side) } else { (old self).choice(other) }
+  }
+
+  claim identical(self, Step { ..old self, choices: @choices, takedown_choice: @takedown_choice })
+
   if field is some(name) {
     if @comparison().change(name) is not :conflict { return false }
     @choices[name] = side

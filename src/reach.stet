@@ -4,7 +4,7 @@ import ./content { LiveId }
 // The targets of each record's links.
 pub type Links = Map<LiveId, List<LiveId>>
 
-spec fn leads(links: Links, source: LiveId, target: LiveId) -> Bool {
+pub spec fn leads(links: Links, source: LiveId, target: LiveId) -> Bool {
   links.get(source) is some(targets) and targets.has(target)
 }
 
@@ -15,6 +15,13 @@ spec fn is_grounded(ids: [LiveId], roots: [LiveId], links: Links) -> Bool {
   }
 }
 
+// The set has each root, and no link leads out of it.
+pub spec fn is_closed(ids: Set<LiveId>, roots: [LiveId], links: Links) -> Bool {
+  (every root in roots { ids.has(root) }) and every source: LiveId, target: LiveId {
+    if ids.has(source) and leads(links, source, target) { ids.has(target) }
+  }
+}
+
 pub fn reachable(roots: [LiveId], links: Links) -> List<LiveId> {
   claim every root in roots { result.has(root) }
   claim every id in result, target: LiveId {
@@ -22,6 +29,11 @@ pub fn reachable(roots: [LiveId], links: Links) -> List<LiveId> {
   }
 
   claim is_grounded(result, roots, links)
+  claim every ids: Set<LiveId> {
+    if is_closed(ids, roots, links) {
+      every id in result { ids.has(id) }
+    }
+  }
 
   var found: List<LiveId> = copy roots, seen = Set.of(roots), done = 0
   while done < found.size {
