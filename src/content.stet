@@ -55,6 +55,8 @@ pub spec fn Value.links_to<Id: Equal>(self, target: Id) -> Bool {
 }
 
 pub spec fn has_link<Id: Equal>(fields: Fields<Id>, target: Id) -> Bool {
+  opaque
+
   any name: FieldName { fields.get(name) is some(value) and value.links_to(target) }
 }
 

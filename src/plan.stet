@@ -123,10 +123,19 @@ pub fn Step.needs(self) -> List<LiveId> {
   targets
 }
 
+// The record is live with the step's outcome, and staging's values are its new baseline.
+pub spec fn Step.is_applied_in(self, record: Live, plan_id: Str) -> Bool {
+  record.status is :published
+    and record.version > @before.version
+    and record.kind == @before.kind
+    and record.baseline == @staged
+    and record.promoted_by == plan_id
+    and every name: FieldName { record.fields.get(name) == @outcome(name) }
+}
+
 // Returns the record as this step leaves it.
 pub fn Step.after(self, plan_id: Str) -> Live {
-  claim result.is_published() and result.version > @before.version
-  claim result.baseline == @staged
+  claim @is_applied_in(result, plan_id)
 
   // A value that differs from its baseline is an emergency edit. It's lost only if staging has
   // changed the field too, and a publisher chose that. Every other field gets staging's value.

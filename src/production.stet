@@ -29,8 +29,13 @@ fn published(state: State, id: LiveId) -> Live {
 
 // Call this at the end of a change, with each live record that it wrote.
 pub fn check_links(state: State, changed: [LiveId]) {
+  claim succeeds == every id in changed { state.links_hold_at(id) }
+
   var missing = List<LiveId>(), referrers = List<LiveId>()
-  for id in changed {
+  for at, id in changed {
+    invariant (missing.is_empty() and referrers.is_empty())
+      == every done in 0..at { state.links_hold_at(changed[done]) }
+
     if state.production.get(id) is some(record) and record.is_published() {
       missing.append(content.links_in(record.fields).filter(target => not state.is_live(target)))
     } else {

@@ -1,6 +1,6 @@
 // Applies a plan to production, and reverses it. Either may fail after it has edited the state, so
 // call them in a change, which then saves nothing.
-import ./content { LiveId }
+import ./content { FieldName, LiveId }
 import ./plan { Step, Steps }
 import ./production
 import ./refusal
@@ -29,16 +29,67 @@ pub fn changed_since(state: State, steps: Steps) -> List<Text> {
   changed
 }
 
+// Each link that the plan writes leads to a record that's live, or that the plan makes live.
+spec fn leaves_links_whole(state: State, steps: Steps) -> Bool {
+  every id: LiveId, name: FieldName, target: LiveId {
+    if plan.is_written(steps, id)
+        and steps.get(id) is some(step)
+        and step.outcome(name) is some(value)
+        and value.links_to(target) {
+      state.has_live(target) or plan.is_written(steps, target)
+    }
+  }
+}
+
 pub fn apply(edit state: State, plan_id: Str, steps: Steps) {
+  // A plan is refused just if it's stale, has an open conflict or would break a link.
+  claim succeeds
+    == ((every id, step in steps { is_as_prepared(old state, id, step) })
+      and (every id: LiveId, field: FieldName? { not plan.awaits_choice(steps, id, field) })
+      and leaves_links_whole(old state, steps))
+
+  // Each record that it writes is saved as its step leaves it.
   claim if succeeds {
-    every id, step in steps { is_as_prepared(old state, id, step) }
+    every id, step in steps {
+      if plan.is_written(steps, id) {
+        state.production.row(id) is some(now) and step.is_applied_in(now, plan_id)
+      }
+    }
+  }
+
+  // Nothing else changes.
+  claim every id: LiveId {
+    plan.is_written(steps, id)
+      or identical(state.production.row(id), (old state).production.row(id))
+  }
+
+  claim identical(state, State { ..old state, production: state.production })
+
+  // No visitor meets a broken link, and no live record disappears.
+  claim if succeeds and (old state).has_no_broken_live_link() { state.has_no_broken_live_link() }
+  claim every id: LiveId {
+    if (old state).has_live(id) { state.has_live(id) }
   }
 
   refusal.if_any(changed_since(state, steps), :stale)
   refusal.if_any(plan.open_conflicts(steps).map(conflict => conflict.record), :unresolved)
 
   written = plan.written(steps)
-  for id in written { state.production.put(id, steps[id].after(plan_id)) }
+  for at, id in written {
+    invariant every done in 0..at {
+      state.production.row(written[done]) is some(now)
+        and steps.get(written[done]) is some(step)
+        and step.is_applied_in(now, plan_id)
+    }
+
+    invariant every other: LiveId {
+      plan.is_written(steps, other)
+        or identical(state.production.row(other), (old state).production.row(other))
+    }
+
+    state.production.put(id, steps[id].after(plan_id))
+  }
+
   production.check_links(state, written)
 }
 

@@ -29,8 +29,21 @@ pub data LiveIndexes { links_to: store.Index<LiveId> }
 
 pub LiveIndexes is store.Indexes<LiveId, Live> {
   fn add_keys(edit self, _id: LiveId, record: Live) {
+    claim every key: LiveId {
+      @links_to.has(key)
+        == ((old @links_to).has(key)
+          or (record.status is :published and content.has_link(record.fields, key)))
+    }
+
     if not record.is_published() { return }
-    for target in content.links_in(record.fields) { @links_to.add(target) }
+    targets = content.links_in(record.fields)
+    for at, target in targets {
+      invariant every key: LiveId {
+        @links_to.has(key) == ((old @links_to).has(key) or targets[..at].has(key))
+      }
+
+      @links_to.add(target)
+    }
   }
 }
 
@@ -45,7 +58,33 @@ pub State is store.Tables
 
 pub const database = saved_state.Database<State>.new()
 
+pub spec fn State.has_live(self, id: LiveId) -> Bool {
+  @production.row(id) is some(record) and record.status is :published
+}
+
+pub spec fn State.has_live_link(self, source: LiveId, target: LiveId) -> Bool {
+  @production.row(source) is some(record)
+    and record.status is :published
+    and content.has_link(record.fields, target)
+}
+
+// No broken link in production leads from this record, or to it.
+pub spec fn State.links_hold_at(self, id: LiveId) -> Bool {
+  every other: LiveId {
+    (@has_live(other) or not @has_live_link(id, other))
+      and (@has_live(id) or not @has_live_link(other, id))
+  }
+}
+
+pub spec fn State.has_no_broken_live_link(self) -> Bool {
+  every source: LiveId, target: LiveId {
+    if @has_live_link(source, target) { @has_live(target) }
+  }
+}
+
 pub fn State.is_live(self, id: LiveId) -> Bool {
+  claim result == @has_live(id)
+
   @production.read(id, record => record.is_published()) == true
 }
 
