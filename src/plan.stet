@@ -214,6 +214,13 @@ pub fn Step.undone(self, current: Live) -> Live? {
   }
 }
 
+// With no edit in between, a reversal gives back just what was there, at a later version.
+pub proof fn undoing_restores(step: Step, plan_id: Str) {
+  require step.before.version <= Int.max_value() - 2
+  claim step.undone(step.after(plan_id)) is some(undone)
+    and Live { ..undone, version: step.before.version } == step.before
+}
+
 // The set has each selected record, and all that its own records may link to.
 spec fn is_enough(ids: Set<LiveId>, steps: Steps) -> Bool {
   every id, step in steps {

@@ -93,11 +93,74 @@ pub fn apply(edit state: State, plan_id: Str, steps: Steps) {
   production.check_links(state, written)
 }
 
+// No later plan has promoted the record, and no later edit is in the way.
+spec fn can_undo(state: State, plan_id: Str, id: LiveId, step: Step) -> Bool {
+  state.production.row(id) is some(current)
+    and current.promoted_by == plan_id
+    and not step.is_blocked_by(current)
+}
+
+spec fn can_undo_all(state: State, plan_id: Str, steps: Steps) -> Bool {
+  every id, step in steps {
+    if plan.is_written(steps, id) { can_undo(state, plan_id, id, step) }
+  }
+}
+
+spec fn is_undone(before: State, after: State, id: LiveId, step: Step) -> Bool {
+  before.production.row(id) is some(was)
+    and after.production.row(id) is some(now)
+    and step.is_undone_in(was, now)
+}
+
 // Staging is left alone, so the same changes can be promoted again.
 pub fn reverse_plan(edit state: State, plan_id: Str, steps: Steps) {
+  // A reversal is refused just if a record can't be undone, or undoing them all breaks a link.
+  claim succeeds
+    == (can_undo_all(old state, plan_id, steps) and every id: LiveId {
+      if plan.is_written(steps, id) { state.links_hold_at(id) }
+    })
+
+  claim if can_undo_all(old state, plan_id, steps) {
+    every id, step in steps {
+      if plan.is_written(steps, id) { is_undone(old state, state, id, step) }
+    }
+  }
+
+  // Nothing else changes.
+  claim every id: LiveId {
+    plan.is_written(steps, id)
+      or identical(state.production.row(id), (old state).production.row(id))
+  }
+
+  claim identical(state, State { ..old state, production: state.production })
+
+  // No visitor meets a broken link, or a record that had been taken down.
+  claim if succeeds and (old state).has_no_broken_live_link() { state.has_no_broken_live_link() }
+  claim if succeeds {
+    every id: LiveId {
+      if state.has_live(id) { (old state).has_live(id) }
+    }
+  }
+
   written = plan.written(steps)
   var superseded = List<LiveId>(), edited = List<LiveId>()
-  for id in written {
+  for at, id in written {
+    invariant every other: LiveId {
+      written[..at].has(other)
+        or identical(state.production.row(other), (old state).production.row(other))
+    }
+
+    invariant (superseded.is_empty() and edited.is_empty()) == every done in 0..at {
+      steps.get(written[done]) is some(step) and can_undo(old state, plan_id, written[done], step)
+    }
+
+    invariant every done in 0..at {
+      if steps.get(written[done]) is some(step)
+          and can_undo(old state, plan_id, written[done], step) {
+        is_undone(old state, state, written[done], step)
+      }
+    }
+
     current = state.production.get(id) else panic("a promoted record has no row")
     if current.promoted_by != plan_id {
       superseded.push(id)
