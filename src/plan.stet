@@ -239,6 +239,25 @@ pub spec fn is_needed(steps: Steps, id: LiveId) -> Bool {
   }
 }
 
+// Once a selected or needed step is added, all that it may link to is needed, and nothing stops
+// being needed.
+pub proof fn needs_grow(earlier: Steps, later: Steps, added: LiveId, step: Step) {
+  require not earlier.has(added)
+  require every id: LiveId {
+    identical(later.get(id), if id == added { some(step) } else { earlier.get(id) })
+  }
+
+  require step.is_selected or is_needed(earlier, added)
+  claim is_needed(later, added)
+  claim every id: LiveId {
+    if is_needed(earlier, id) or step.may_link_to(id) { is_needed(later, id) }
+  }
+
+  prove every ids: Set<LiveId> {
+    if is_enough(ids, later) { is_enough(ids, earlier) }
+  }
+}
+
 // The record is needed, isn't kept down, and either isn't live or has changed in staging.
 pub spec fn is_written(steps: Steps, id: LiveId) -> Bool {
   steps.get(id) is some(step)

@@ -89,17 +89,22 @@ pub fn State.is_live(self, id: LiveId) -> Bool {
 }
 
 pub fn State.staging_id_of(self, id: LiveId) -> StagingId? {
-  claim if result is some(found) {
-    @are_counterparts(found, id)
-  } else {
-    every other: StagingId { not @are_counterparts(other, id) }
-  }
+  claim every other: StagingId { (result == other) == @are_counterparts(other, id) }
 
   @staging.find(it => it.live_id, id)?.0
 }
 
 pub spec fn State.are_counterparts(self, staging_id: StagingId, live_id: LiveId) -> Bool {
   @staging.row(staging_id)?.live_id == live_id
+}
+
+// The store's unique index refuses any change that would make this false.
+pub spec fn State.has_unique_live_ids(self) -> Bool {
+  every one: StagingId, other: StagingId {
+    if @staging.row(one) is some(record) and @are_counterparts(other, record.live_id) {
+      one == other
+    }
+  }
 }
 
 pub fn State.with_live_ids(self, fields: Fields<StagingId>) -> Fields<LiveId> {
