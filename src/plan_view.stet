@@ -4,7 +4,7 @@ import format
 import json { Json }
 import ./content { FieldName, Kind, LiveId, StagingId, Value }
 import ./merge { Change, Side }
-import ./plan { Conflict, Plan, Stamp, Step }
+import ./plan { Conflict, Plan, Stamp, Step, Steps }
 import ./promotion
 import ./state { State }
 
@@ -64,24 +64,79 @@ pub fn summary(id: Str, header: Plan) -> Summary {
 pub fn of(state: State, id: Str) -> PlanView {
   header = error.found(state.plans.get(id))
   steps = state.steps_of(id)
-  written = Set.of(plan.written(steps))
   PlanView {
     summary: format.Flat(summary(id, header)),
     stale: if header.progress is :prepared { promotion.changed_since(state, steps) } else { [] },
     conflicts: plan.open_conflicts(steps),
-    records: steps.map((live_id, step) => step_view(live_id, step, written.has(live_id))),
+    records: step_views(steps),
   }
+}
+
+// The action says what applying the plan does to the record that visitors see.
+spec fn shows_action(view: StepView, step: Step, is_written: Bool) -> Bool {
+  changes_a_field = is_written
+    and any name: FieldName { step.outcome(name) != step.before.fields.get(name) }
+  match view.action {
+    :create => is_written and step.before.status is :unpublished
+    :restore => is_written and step.before.status is :taken_down
+    :skip => not is_written and step.before.status is not :published
+    :update => changes_a_field and step.before.status is :published
+    :unchanged => not changes_a_field and step.before.status is :published
+  }
+}
+
+// Each field that's listed has its true values, and none that would change is left out.
+spec fn shows_fields(view: StepView, step: Step) -> Bool {
+  (every field in view.fields {
+    identical(field.baseline, step.before.baseline.get(field.name))
+      and identical(field.staging, step.staged.get(field.name))
+      and identical(field.production, step.before.fields.get(field.name))
+      and field.choice == step.choice(field.name)
+      and (field.change is :conflict) == step.has_conflict(field.name)
+  })
+    and every name: FieldName {
+      step.outcome(name) == step.before.fields.get(name)
+        or any field in view.fields { field.name == name }
+    }
+}
+
+spec fn shows(view: StepView, step: Step, is_written: Bool) -> Bool {
+  opaque
+
+  view.staging_id == step.staging_id
+    and view.kind == step.before.kind
+    and view.selected == step.is_selected
+    and view.takedown_choice == step.takedown_choice
+    and shows_action(view, step, is_written)
+    and shows_fields(view, step)
+}
+
+fn step_views(steps: Steps) -> List<StepView> {
+  claim result.map(view => view.live_id) == steps.keys()
+  claim every view in result {
+    steps.get(view.live_id) is some(step)
+      and shows(view, step, plan.is_written(steps, view.live_id))
+  }
+
+  written = Set.of(plan.written(steps))
+  steps.map((live_id, step) => step_view(live_id, step, written.has(live_id)))
 }
 
 fn action_of(step: Step, is_written: Bool) -> Action {
   match step.before.status {
     :unpublished => if is_written { :create } else { :skip }
     :taken_down => if is_written { :restore } else { :skip }
-    :published => if step.merged() == step.before.fields { :unchanged } else { :update }
+    :published => if is_written and step.merged() != step.before.fields {
+      :update
+    } else {
+      :unchanged
+    }
   }
 }
 
 fn step_view(live_id: LiveId, step: Step, is_written: Bool) -> StepView {
+  claim result.live_id == live_id and shows(result, step, is_written)
+
   comparison = step.comparison()
   changed = comparison.names().filter(name => comparison.change(name) is not :unchanged)
   StepView {

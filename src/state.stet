@@ -124,7 +124,20 @@ pub fn State.with_staging_ids(self, fields: Fields<LiveId>) -> Fields<StagingId>
 }
 
 pub fn State.steps_of(self, plan_id: Str) -> Steps {
-  Map.of_pairs(@steps.all().under(plan_id).map(row => (row.key().1, row.value())))
+  claim every id: LiveId { identical(result.get(id), @steps.row((plan_id, id))) }
+
+  rows = @steps.all().under(plan_id).to_list()
+  prove every row in rows {
+    row.0.0 == plan_id and identical(@steps.row(row.0), some(row.1))
+  }
+
+  prove every id: LiveId {
+    if @steps.row((plan_id, id)) is not none {
+      any row in rows { row.0.1 == id }
+    }
+  }
+
+  Map.of_pairs(rows.map(((key, step)) => (key.1, step)))
 }
 
 pub State is saved_state.Stored {
