@@ -66,6 +66,12 @@ pub fn apply(edit state: State, plan_id: Str, steps: Steps) {
   claim identical(state, State { ..old state, production: state.production })
 
   // No visitor meets a broken link, and no live record disappears.
+  claim if succeeds {
+    every id: LiveId {
+      if plan.is_written(steps, id) { state.links_hold_at(id) }
+    }
+  }
+
   claim if succeeds and (old state).has_no_broken_live_link() { state.has_no_broken_live_link() }
   claim every id: LiveId {
     if (old state).has_live(id) { state.has_live(id) }

@@ -146,73 +146,92 @@ pub State is saved_state.Stored {
   fn rules(before: State, after: State, edit tx: Tx) {
     // A new table won't compile until it's listed here.
     State { staging: _, production: _, plans: _, steps: _ } = after
-    staging_rules(before, after, edit tx)
-    production_rules(before, after, edit tx)
-    plan_rules(before, after, edit tx)
+
+    kept_staging_links = tx.keeps_rule(
+      "a link in staging leads to a record in staging",
+      staging_links_hold(before, after),
+    )
+    proved require kept_staging_links
+
+    kept_staging_versions = tx.keeps_rule(
+      "a staging record's version rises, and it stays with its live record",
+      staging_versions_rise(before, after),
+    )
+    proved require kept_staging_versions
+
+    // A proof doesn't know the role from a route's type of caller, so this is only guarded.
+    by_publisher =
+      after.production.all_changes(before.production, (_, _, _) => tx.role >= Role.publisher.level)
+    tx.guard_rule("only a publisher changes production", by_publisher)
+
+    kept_live_links = tx.keeps_rule(
+      "a link in a live record leads to a live record",
+      live_links_hold(before, after),
+    )
+    proved require kept_live_links
+
+    kept_live_versions = tx.keeps_rule(
+      "each change in production raises the record's version",
+      live_versions_rise(before, after),
+    )
+    proved require kept_live_versions
+
+    kept_order = tx.keeps_rule(
+      "a plan is applied and reversed at most once, and is then kept",
+      plans_move_in_order(before, after),
+    )
+    proved require kept_order
+
+    kept_steps = tx.keeps_rule(
+      "a plan's steps don't change once it's applied",
+      applied_steps_are_fixed(before, after),
+    )
+    proved require kept_steps
   }
 }
 
-fn staging_rules(before: State, after: State, edit tx: Tx) {
-  State { staging, .. } = after
-
-  links_hold = staging.all_changes(before.staging, (id, _, row) => {
-    record = row else return staging.count_by(it => it.links_to, id) == 0
-    content.links_in(record.fields).all(target => staging.has(target))
+fn staging_links_hold(before: State, after: State) -> Bool {
+  after.staging.all_changes(before.staging, (id, _, row) => {
+    record = row else return after.staging.count_by(it => it.links_to, id) == 0
+    content.links_in(record.fields).all(target => after.staging.has(target))
   })
+}
 
-  tx.guard_rule("a link in staging leads to a record in staging", links_hold)
-
-  versions_rise = staging.all_changes(before.staging, (_, was, now) => match (was, now) {
+fn staging_versions_rise(before: State, after: State) -> Bool {
+  after.staging.all_changes(before.staging, (_, was, now) => match (was, now) {
     (some(earlier), some(later)) =>
       later.version > earlier.version and later.live_id == earlier.live_id
     (some(earlier), none) => not after.is_live(earlier.live_id)
     (none, _) => true
   })
-
-  tx.guard_rule(
-    "a staging record's version rises, and it stays with its live record",
-    versions_rise,
-  )
 }
 
-fn production_rules(before: State, after: State, edit tx: Tx) {
-  State { production, .. } = after
-
-  by_publisher =
-    production.all_changes(before.production, (_, _, _) => tx.role >= Role.publisher.level)
-  tx.guard_rule("only a publisher changes production", by_publisher)
-
-  links_hold = production.all_changes(before.production, (id, _, row) => {
+fn live_links_hold(before: State, after: State) -> Bool {
+  after.production.all_changes(before.production, (id, _, row) => {
     if row is some(record) and record.is_published() {
       content.links_in(record.fields).all(target => after.is_live(target))
     } else {
-      production.count_by(it => it.links_to, id) == 0
+      after.production.count_by(it => it.links_to, id) == 0
     }
   })
-
-  tx.guard_rule("a link in a live record leads to a live record", links_hold)
-
-  versions_rise = production.all_changes(before.production, (_, was, now) => {
-    now is some(later) and later.version > (was?.version else 0)
-  })
-
-  tx.guard_rule("each change in production raises the record's version", versions_rise)
 }
 
-fn plan_rules(before: State, after: State, edit tx: Tx) {
-  State { plans, steps, .. } = after
+fn live_versions_rise(before: State, after: State) -> Bool {
+  after.production.all_changes(before.production, (_, was, now) => {
+    now is some(later) and later.version > (was?.version else 0)
+  })
+}
 
-  in_order = plans.all_changes(before.plans, (_, was, now) => match (was?.progress, now?.progress) {
+fn plans_move_in_order(before: State, after: State) -> Bool {
+  after.plans.all_changes(before.plans, (_, was, now) => match (was?.progress, now?.progress) {
     (none, some(:prepared)) | (some(:prepared), none) | (some(:prepared), some(:prepared)) => true
     (some(:prepared), some(:applied(_))) | (some(:applied(_)), some(:reversed(_, _))) => true
     else => false
   })
+}
 
-  tx.guard_rule("a plan is applied and reversed at most once, and is then kept", in_order)
-
-  steps_are_fixed = steps.all_changes(before.steps, ((id, _), _, _) => {
+fn applied_steps_are_fixed(before: State, after: State) -> Bool {
+  after.steps.all_changes(before.steps, ((id, _), _, _) => {
     before.plans.get(id)?.progress is none | some(:prepared)
   })
-
-  tx.guard_rule("a plan's steps don't change once it's applied", steps_are_fixed)
 }
