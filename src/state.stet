@@ -3,7 +3,7 @@ import server/saved_state { Tx }
 import server/store
 import ./content { Fields, Kind, LiveId, StagingId }
 import ./live { Live }
-import ./plan { Plan, Step, Steps }
+import ./plan { Plan, Progress, Step, Steps }
 import ./roles { Role }
 
 // A record in staging. Its version goes up with each change.
@@ -187,6 +187,16 @@ pub State is saved_state.Stored {
       applied_steps_are_fixed(before, after),
     )
     proved require kept_steps
+
+    tx.guard_rule("only the choices in a plan's step change", only_choices_change(before, after))
+    tx.guard_rule(
+      "only a publisher resolves, applies or reverses a plan",
+      tx.role >= Role.publisher.level or decides_nothing(before, after),
+    )
+    tx.guard_rule(
+      "a record is promoted only by a plan that compared it as it is",
+      promotions_follow_plans(before, after),
+    )
   }
 }
 
@@ -234,4 +244,50 @@ fn applied_steps_are_fixed(before: State, after: State) -> Bool {
   after.steps.all_changes(before.steps, ((id, _), _, _) => {
     before.plans.get(id)?.progress is none | some(:prepared)
   })
+}
+
+fn only_choices_change(before: State, after: State) -> Bool {
+  after.steps.all_changes(before.steps, (_, was, now) => {
+    (some(earlier), some(later)) = (was, now) else return true
+    later == Step { ..earlier, choices: later.choices, takedown_choice: later.takedown_choice }
+  })
+}
+
+// The change may prepare or discard a plan, but makes no choice, and edits no plan.
+fn decides_nothing(before: State, after: State) -> Bool {
+  after.plans.all_changes(before.plans, (_, was, now) => was is none or now is none)
+    and after.steps.all_changes(before.steps, (_, was, now) => {
+      step = now else return true
+      was is none and step.choices.is_empty() and step.takedown_choice is none
+    })
+}
+
+// An emergency edit is known only by differing from its baseline. So a route that moved a baseline
+// would let the next plan overwrite the edit, and nobody would be asked.
+fn promotions_follow_plans(before: State, after: State) -> Bool {
+  after.production.all_changes(before.production, (id, was, now) => {
+    later = now else return true
+    if later.promoted_by is some(plan_id) and before.progress_of(plan_id) is some(:prepared) {
+      compared = after.steps.read(
+        (plan_id, id),
+        step => step.before == (was else live.never_published(later.kind)),
+      )
+      return compared == true and after.progress_of(plan_id) is some(:applied(_))
+    }
+
+    // A record that's made in production has a new id, which no draft has reserved.
+    earlier = was else return later.baseline == later.fields and before.staging_id_of(id) is none
+    if earlier.promoted_by is some(plan_id)
+        and after.progress_of(plan_id) is some(:reversed(_, _)) {
+      return true
+    }
+
+    later.baseline == earlier.baseline
+      and later.promoted_by == earlier.promoted_by
+      and (earlier.is_published() or not later.is_published())
+  })
+}
+
+fn State.progress_of(self, plan_id: Str) -> Progress? {
+  @plans.read(plan_id, header => header.progress)
 }
