@@ -1,94 +1,195 @@
-// A slow, plain version of a small site, for main.tests to compare the server with. It uses none of
-// the server's code. A record is its position, so nothing has to be translated.
-pub const record_count = 4
+// A slow, plain version of a small site, for histories.tests to compare the server with. It uses
+// none of the server's code. A record is its position, so nothing has to be translated.
+import json { Json }
 
-pub type Cell = absent | number(Int) | link(Int)
-pub type Row = [Cell; 2]
+pub const field_names: List<Text> = ["a", "b"]
 
-pub data Record {
-  staged: Row = [:absent, :absent],
-  baseline: Row = [:absent, :absent],
-  live: Row = [:absent, :absent],
+pub data Link { link: Int, label: Text? = none }
+
+pub type Entry = text(Text) | link(Link)
+pub Entry is Json { tag = :untagged }
+
+pub type Cell = text(Text) | number(Int) | flag(Bool) | link(Link) | list(List<Entry>)
+pub Cell is Json { tag = :untagged }
+
+pub type Row = Map<Text, Cell>
+
+pub data Staging { fields: Row, version: Int = 1, is_deleted: Bool = false }
+
+pub data Production {
+  fields: Row = Map(),
+  version: Int = 0,
+  baseline: Row = Map(),
   is_live: Bool = false,
   was_taken_down: Bool = false,
   last_plan: Int? = none,
 }
 
+pub data Record { kind: Text, staging: Staging, production: Production = Production {} }
+
 pub data Plan {
   selected: List<Int>,
-  staging_wins: Bool,  // in each conflict over a field
-  restores: Bool,      // each record that was taken down
-  touched: List<Int> = [],
-  is_stale: Bool = false,
+  staging_wins: Bool,       // in each conflict over a field
+  restores: Bool,           // each record that was taken down
+  seen: List<Record> = [],  // the site as it was when the plan was prepared
   is_applied: Bool = false,
   is_reversed: Bool = false,
-  writes: List<(Int, Record, Record)> = [],  // each record's position, and it before and after
+  writes: List<(Int, Production)> = [],  // each record's position, and what the plan left there
 }
 
-pub data Site {
-  records: List<Record> = List.filled(record_count, Record {}),
-  plans: List<Plan> = [],
+pub data Site { records: List<Record> = [], plans: List<Plan> = [] }
+
+pub type Move =
+  | add_draft(kind: Text, fields: Row)
+  | edit_draft(at: Int, name: Text, cell: Cell?)
+  | delete_draft(Int)
+  | add_live(kind: Text, fields: Row)
+  | hotfix(at: Int, name: Text, cell: Cell?)
+  | take_down(Int)
+  | prepare(Plan)
+  | apply(Int)
+  | undo(Int)
+
+// A refusal's code, and the records that it names in each environment.
+pub data Refusal { code: Text, staged: List<Int> = [], live: List<Int> = [] }
+
+fn refuse_if(condition: Bool, code: Str) {
+  if condition { fail Refusal { code } }
+}
+
+fn refuse_any(code: Str, staged: List<Int> = [], live: List<Int> = []) {
+  if staged.size + live.size > 0 { fail Refusal { code, staged, live } }
 }
 
 fn targets(row: Row) -> List<Int> {
-  row.filter_map(cell => if cell is :link(to) { to } else { none })
+  row.values().flat_map(cell => match cell {
+    :link(to) => [to.link]
+    :list(entries) => entries.filter_map(entry => if entry is :link(to) { to.link } else { none })
+    else => List<Int>()
+  })
+}
+
+fn with_cell(row: Row, name: Str, cell: Cell?) -> Row {
+  var changed = row.filter((other, _) => other != name)
+  if cell is some(value) { changed[name] = value }
+  changed
+}
+
+pub fn Site.positions(self, is_wanted: fn(Int, Record) -> Bool) -> List<Int> {
+  List.filled_by(@records.size, at => at).filter(at => is_wanted(at, @records[at]))
+}
+
+// Returns the refusal, if there is one. The site is then as it was.
+pub fn Site.make(edit self, move: Move) -> Refusal? {
+  var changed = copy self
+  changed.change(move) catch refusal { return refusal }
+  changed.check_links(self) catch refusal { return refusal }
+  self = changed
+  none
+}
+
+fn Site.change(edit self, move: Move) {
+  match move {
+    :add_draft(kind, fields) => @records.push(Record { kind, staging: Staging { fields } })
+    :edit_draft(at, name, cell) => {
+      edit draft = @records[at].staging
+      refuse_if(draft.is_deleted, "not_found")
+      if draft.fields.get(name) != cell { draft.version += 1 }
+      draft.fields = with_cell(draft.fields, name, cell)
+    }
+    :delete_draft(at) => {
+      refuse_if(@records[at].staging.is_deleted, "not_found")
+      refuse_if(@records[at].production.is_live, "live")
+      @records[at].staging.is_deleted = true
+    }
+    :add_live(kind, fields) => {
+      production = Production { fields, version: 1, baseline: fields, is_live: true }
+      @records.push(Record { kind, staging: Staging { fields }, production })
+    }
+    :hotfix(at, name, cell) => {
+      edit record = @records[at].production
+      refuse_if(not record.is_live, "not_found")
+      if record.fields.get(name) != cell { record.version += 1 }
+      record.fields = with_cell(record.fields, name, cell)
+    }
+    :take_down(at) => {
+      edit record = @records[at].production
+      refuse_if(not record.is_live, "not_found")
+      record = Production {
+        ..record,
+        version: record.version + 1,
+        is_live: false,
+        was_taken_down: true,
+      }
+    }
+    :prepare(plan) => {
+      refuse_any(
+        "no_such_record",
+        staged: plan.selected.filter(at => @records[at].staging.is_deleted),
+      )
+      @plans.push(Plan { ..plan, seen: @records })
+    }
+    :apply(number) => @apply(number)
+    :undo(number) => @undo(number)
+  }
+}
+
+// Returns each broken link's source and target.
+fn Site.broken_links(self, fields_of: fn(Record) -> Row?) -> List<(Int, Int)> {
+  var broken = List<(Int, Int)>()
+  for source, record in @records {
+    for to in targets(fields_of(record) else continue) {
+      if fields_of(@records[to]) is none { broken.push((source, to)) }
+    }
+  }
+
+  broken
+}
+
+// Removing a target names those that link to it, and linking to what isn't there names the target.
+fn Site.check_links(self, before: Site) {
+  live =
+    @broken_links(record => if record.production.is_live { record.production.fields } else { none })
+  refuse_any(
+    "linked_to",
+    live: live.filter(((_, to)) => before.records[to].production.is_live).map(link => link.0),
+  )
+  refuse_any("broken_link", live: live.map(link => link.1))
+
+  staged =
+    @broken_links(record => if record.staging.is_deleted { none } else { record.staging.fields })
+  refuse_any(
+    "linked_to",
+    staged: staged
+      .filter(((_, to)) => not before.records[to].staging.is_deleted)
+      .map(link => link.0),
+  )
+  refuse_any("broken_link", staged: staged.map(link => link.1))
 }
 
 fn promoted(record: Record, staging_wins: Bool) -> Row {
-  var row = record.live
-  for at in 0..2 {
-    is_hotfixed = record.live[at] != record.baseline[at]
-    if record.staged[at] != record.baseline[at] and (staging_wins or not is_hotfixed) {
-      row[at] = record.staged[at]
+  Record { staging, production, .. } = record
+  var row = copy production.fields
+  for name in field_names {
+    is_hotfixed = production.fields.get(name) != production.baseline.get(name)
+    if staging.fields.get(name) != production.baseline.get(name)
+        and (staging_wins or not is_hotfixed) {
+      row = with_cell(row, name, staging.fields.get(name))
     }
   }
 
   row
 }
 
-// Saves the new records, unless a live link would be broken.
-fn Site.save(edit self, records: List<Record>) -> Bool {
-  if records.any(
-    record => record.is_live and targets(record.live).any(to => not records[to].is_live)
-  ) {
-    return false
-  }
-
-  for edit plan in @plans {
-    if plan.touched.any(at => records[at] != @records[at]) { plan.is_stale = true }
-  }
-
-  @records = records
-  true
-}
-
-// Each of these returns whether it's allowed.
-pub fn Site.edit_staging(edit self, at: Int, field: Int, cell: Cell) -> Bool {
-  var records = copy @records
-  records[at].staged[field] = cell
-  @save(records)
-}
-
-pub fn Site.hotfix(edit self, at: Int, field: Int, cell: Cell) -> Bool {
-  var records = copy @records
-  records[at].live[field] = cell
-  records[at].is_live and @save(records)
-}
-
-pub fn Site.take_down(edit self, at: Int) -> Bool {
-  var records = copy @records
-  records[at].is_live = false
-  records[at].was_taken_down = true
-  @records[at].is_live and @save(records)
-}
-
-// Returns the selected records, and those that they lead to through records that aren't live.
-fn Site.gathered(self, selected: [Int], links: fn(Record) -> List<Int>) -> List<Int> {
-  var found: List<Int> = copy selected
-  for _ in 0..record_count {
+// Returns the selected records, and those that they lead to through drafts that aren't live.
+fn Plan.gathered(self, links: fn(Int) -> List<Int>) -> List<Int> {
+  var found = copy @selected
+  for _ in @seen {
     for at in copy found {
-      for to in links(@records[at]) {
-        if not @records[to].is_live { found.push_unique(to) }
+      for to in links(at) {
+        if not @seen[to].production.is_live and not @seen[to].staging.is_deleted {
+          found.push_unique(to)
+        }
       }
     }
   }
@@ -96,80 +197,81 @@ fn Site.gathered(self, selected: [Int], links: fn(Record) -> List<Int>) -> List<
   found.sorted()
 }
 
-pub fn Site.prepare(edit self, plan: Plan) {
-  touched = @gathered(
-    plan.selected,
-    record => targets(promoted(record, true)) + targets(promoted(record, false)),
-  )
-  @plans.push(Plan { ..plan, touched })
+pub fn Plan.touched(self) -> List<Int> {
+  @gathered(at => targets(promoted(@seen[at], true)) + targets(promoted(@seen[at], false)))
 }
 
-pub fn Site.apply(edit self, number: Int) -> Bool {
+fn Plan.keeps_down(self, at: Int) -> Bool { @seen[at].production.was_taken_down and not @restores }
+
+fn Plan.needed(self) -> List<Int> {
+  @gathered(at => if @keeps_down(at) { [] } else { targets(promoted(@seen[at], @staging_wins)) })
+    .filter(at => not @keeps_down(at))
+}
+
+// Returns the plan's records that have changed in staging, and those that have in production.
+pub fn Site.stale(self, plan: Plan) -> (List<Int>, List<Int>) {
+  (
+    plan.touched().filter(at => @records[at].staging != plan.seen[at].staging),
+    plan.touched().filter(at => @records[at].production != plan.seen[at].production),
+  )
+}
+
+fn Site.apply(edit self, number: Int) {
   plan = copy @plans[number]
-  if plan.is_applied or plan.is_stale { return false }
+  refuse_if(plan.is_applied, "already_applied")
+  (staged, live) = @stale(plan)
+  refuse_any("stale", staged, live)
 
-  needed = @gathered(plan.selected, record => {
-    if record.was_taken_down and not plan.restores {
-      []
-    } else {
-      targets(promoted(record, plan.staging_wins))
-    }
-  })
-
-  var records = copy @records, writes = List<(Int, Record, Record)>()
-  for at in needed {
-    record = @records[at]
-    if not plan.touched.has(at) or (record.was_taken_down and not plan.restores) { continue }
-    if record.is_live and record.staged == record.baseline { continue }
-    live = promoted(record, plan.staging_wins)
-    records[at] = Record {
-      staged: record.staged,
-      baseline: record.staged,
-      live,
+  @plans[number].is_applied = true
+  for at in plan.needed() {
+    Record { staging, production, .. } = copy @records[at]
+    if production.is_live and staging.fields == production.baseline { continue }
+    @records[at].production = Production {
+      fields: promoted(@records[at], plan.staging_wins),
+      version: production.version + 1,
+      baseline: staging.fields,
       is_live: true,
       last_plan: number,
     }
 
-    writes.push((at, record, records[at]))
+    @plans[number].writes.push((at, @records[at].production))
   }
-
-  if not @save(records) { return false }
-  @plans[number] = Plan { ..plan, is_applied: true, writes }
-  true
 }
 
-pub fn Site.undo(edit self, number: Int) -> Bool {
+fn Site.undo(edit self, number: Int) {
   plan = copy @plans[number]
-  if not plan.is_applied or plan.is_reversed { return false }
+  refuse_if(not plan.is_applied, "not_applied")
+  refuse_if(plan.is_reversed, "already_reversed")
+  refuse_any(
+    "superseded",
+    live: plan.writes
+      .map(write => write.0)
+      .filter(at => @records[at].production.last_plan != number),
+  )
 
-  var records = copy @records
-  for (at, before, after) in plan.writes {
-    now = @records[at]
-    if now.last_plan != number { return false }
-
-    var live = now.live
-    for field in 0..2 {
-      if now.live[field] == after.live[field] {
-        live[field] = before.live[field]
-      } else if now.is_live {
-        if not before.is_live { return false }
-        if before.live[field] != after.live[field] and before.live[field] != now.live[field] {
-          return false
-        }
+  var edited = List<Int>()
+  for (at, after) in plan.writes {
+    (before, now) = (plan.seen[at].production, copy @records[at].production)
+    var fields = copy now.fields
+    for name in field_names {
+      (was, wrote, has) = (before.fields.get(name), after.fields.get(name), now.fields.get(name))
+      if has == wrote {
+        fields = with_cell(fields, name, was)
+      } else if now.is_live and (not before.is_live or (was != wrote and was != has)) {
+        edited.push(at)
       }
     }
 
     status = if now.is_live { before } else { now }
-    records[at] = Record {
+    @records[at].production = Production {
       ..status,
-      staged: now.staged,
+      fields,
+      version: now.version + 1,
       baseline: before.baseline,
-      live,
       last_plan: before.last_plan,
     }
   }
 
-  if not @save(records) { return false }
+  refuse_any("edited_since", live: edited)
   @plans[number].is_reversed = true
-  true
 }

@@ -149,6 +149,8 @@ pub fn reverse_plan(edit state: State, plan_id: Str, steps: Steps) {
   }
 
   written = plan.written(steps)
+  (were_live, were_down) =
+    (written.filter(id => state.is_live(id)), written.filter(id => not state.is_live(id)))
   var superseded = List<LiveId>(), edited = List<LiveId>()
   for at, id in written {
     invariant every other: LiveId {
@@ -179,5 +181,8 @@ pub fn reverse_plan(edit state: State, plan_id: Str, steps: Steps) {
 
   refusal.if_any(superseded, :superseded)
   refusal.if_any(edited, :edited_since)
-  production.check_links(state, written)
+
+  // A record that was already down isn't being removed, so a link to it is reported as broken.
+  production.check_links(state, were_live)
+  production.check_links(state, were_down)
 }

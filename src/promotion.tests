@@ -171,6 +171,19 @@ test "a reversal brings back neither a record that was taken down, nor a link to
   })
 }
 
+test "a link that a reversal would restore is called broken, even if the plan wrote its target" {
+  with_server(() => {
+    pat = add_member("pat", :publisher)
+    (offer, staged_offer) = add_live(pat, `{"a":1}`)
+    (_, staged_menu) = add_live(pat, field("first", link(offer)))
+    set(pat, staged_menu, `{"first":null}`)
+    set(pat, staged_offer, `{"a":2}`)
+    path = promote(pat, [staged_menu, staged_offer])
+    expect pat.delete(path_of(offer)).status() == 204
+    expect_refusal(undo(pat, path), "broken_link", [offer])
+  })
+}
+
 test "plans that share a record are reversed from the latest back" {
   with_server(() => {
     pat = add_member("pat", :publisher)
