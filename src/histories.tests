@@ -2,8 +2,10 @@
 import json { Json }
 import random { Rng }
 import server/scenarios { Reply, TestClient, kill, start }
-import ./helpers { add_member, choose, field, path_of, plan_for, with_server }
-import ./model { Cell, Entry, Link, Move, Refusal, Row, Site, field_names }
+import ./helpers { add_member, field, path_of, plan_for, with_server }
+import ./model {
+  Cell, Choice, Conflict, Entry, Link, Move, Refusal, Row, Shown, Side, Site, field_names,
+}
 
 with scenarios
 
@@ -51,6 +53,24 @@ fn any_row(edit rng: Rng, site: Site, likely: [Int]) -> Row {
   row
 }
 
+// Mostly chooses sides for some of these conflicts, and may choose twice for one.
+fn any_choices(edit rng: Rng, site: Site, conflicts: [Conflict]) -> List<Choice> {
+  List.filled_by(1 + rng.below(3), _ => {
+    guess = Conflict {
+      record: rng.below(site.records.size),
+      field: pick<Text?>(edit rng, [none, "a"]),
+    }
+
+    conflict = if conflicts.is_empty() or rng.below(12) == 0 {
+      guess
+    } else {
+      pick(edit rng, conflicts)
+    }
+
+    Choice { conflict, side: pick(edit rng, Side.all) }
+  })
+}
+
 fn any_move(edit rng: Rng, site: Site) -> Move {
   kind = pick<Text>(edit rng, ["page", "form", "menu"])
   if site.records.size < 3 { return :add_draft(kind, Map()) }
@@ -60,22 +80,31 @@ fn any_move(edit rng: Rng, site: Site) -> Move {
   (draft, published) = (any_position(edit rng, site, drafts), any_position(edit rng, site, live))
   name = pick(edit rng, field_names)
   has_room = site.records.size < max_records and drafts.size < 5
-
-  // Most plans are applied at once, and the others after more has happened.
   recent = site.plans.size - 1 - rng.below(4)
-  match rng.below(32) {
+  match rng.below(40) {
     0 if has_room => :add_draft(kind, any_row(edit rng, site, drafts))
     1 if has_room => :add_live(kind, any_row(edit rng, site, live))
     2 | 3 => :delete_draft(draft)
     4..=6 => :take_down(published)
-    7..=13 => :edit_draft(draft, name, any_cell(edit rng, site, drafts))
-    14..=19 => :hotfix(published, name, any_cell(edit rng, site, live))
-    20..=25 if recent >= 0 => if rng.below(3) == 0 { :apply(recent) } else { :undo(recent) }
-    else => :prepare(model.Plan {
-      selected: Set.of([draft, any_position(edit rng, site, drafts)]).keys(),
-      staging_wins: rng.below(2) == 0,
-      restores: rng.below(3) > 0,
-    })
+    7..=16 => :edit_draft(draft, name, any_cell(edit rng, site, drafts))
+    17..=25 => :hotfix(published, name, any_cell(edit rng, site, live))
+    26 if recent >= 0 => :discard(recent)
+    27 if recent >= 0 =>
+      :resolve(recent, any_choices(edit rng, site, site.plans[recent].conflicts()))
+    28 | 29 if recent >= 0 => :apply(recent)
+    30..=34 if recent >= 0 => :undo(recent)
+    else => :prepare([draft, any_position(edit rng, site, drafts)])
+  }
+}
+
+// Resolves more of the latest plan, or applies it.
+fn next_for_plan(edit rng: Rng, site: Site) -> Move {
+  number = site.plans.size - 1
+  open = site.plans[number].open_conflicts()
+  if open.is_empty() or rng.below(8) == 0 {
+    :apply(number)
+  } else {
+    :resolve(number, any_choices(edit rng, site, open))
   }
 }
 
@@ -83,8 +112,9 @@ fn any_move(edit rng: Rng, site: Site) -> Move {
 fn history(seed: u32) -> List<(Move, Refusal?, Site)> {
   var rng = random.new(seed), site = Site {}, moves = List<(Move, Refusal?, Site)>()
   for _ in 0..history_size {
-    is_pressing = moves.last() is some((:prepare(_), none, _)) and rng.below(4) > 0
-    move = if is_pressing { Move.apply(site.plans.size - 1) } else { any_move(edit rng, site) }
+    // Most plans are seen through at once, and the others after more has happened.
+    is_pressing = moves.last() is some((:prepare(_) | :resolve(_, _), none, _)) and rng.below(6) > 0
+    move = if is_pressing { next_for_plan(edit rng, site) } else { any_move(edit rng, site) }
     refusal = site.make(move)
     moves.push((move, refusal, site))
   }
@@ -131,22 +161,22 @@ fn Server.patch(self, ids: [Text], at: Int, name: Str, cell: Cell?) -> Reply {
   helpers.patch(@client, ids[at], field(name, with_ids(cell, ids)))
 }
 
-// Prepares the plan, and resolves its conflicts as it says.
-fn Server.prepare(edit self, plan: model.Plan) -> Reply {
-  made = plan_for(@client, plan.selected.map(at => @staging_ids[at]))
-  if made.status() != 201 { return made }
+fn Server.prepare(edit self, selected: [Int]) -> Reply {
+  reply = plan_for(@client, selected.map(at => @staging_ids[at]))
+  if reply.status() == 201 { @plans.push("/plans/{reply.text_at("id")}") }
+  reply
+}
 
-  path = "/plans/{made.text_at("id")}"
-  view = json.parse(made.body)
-  for conflict in view.at("conflicts").items() {
-    name = conflict.at("field").opt_text()
-    takes_staging = if name is none { plan.restores } else { plan.staging_wins }
-    side = if takes_staging { "staging" } else { "production" }
-    expect choose(@client, path, conflict.at("record").text(), name, side).status() == 200
-  }
+data Resolution is Json { record: Text, field: Text?, choice: Side }
 
-  @plans.push(path)
-  made
+fn Server.resolve(self, number: Int, choices: [Choice]) -> Reply {
+  resolutions = choices.map(choice => Resolution {
+    record: @live_ids[choice.conflict.record],
+    field: choice.conflict.field,
+    choice: choice.side,
+  })
+
+  @client.post("{@plans[number]}/resolve", field("resolutions", json.encode(resolutions)))
 }
 
 // Returns the reply, and the status that it has if the move is allowed.
@@ -158,7 +188,9 @@ fn Server.make(edit self, move: Move) -> (Reply, Int) {
     :add_live(kind, fields) => (@add(true, kind, fields), 201)
     :hotfix(at, name, cell) => (@patch(@live_ids, at, name, cell), 200)
     :take_down(at) => (@client.delete(path_of(@live_ids[at])), 204)
-    :prepare(plan) => (@prepare(plan), 201)
+    :prepare(selected) => (@prepare(selected), 201)
+    :resolve(number, choices) => (@resolve(number, choices), 200)
+    :discard(number) => (@client.delete(@plans[number]), 204)
     :apply(number) => (helpers.apply(@client, @plans[number]), 200)
     :undo(number) => (helpers.undo(@client, @plans[number]), 200)
   }
@@ -201,26 +233,65 @@ fn Server.expect_records(self, site: Site) {
   expect @listed("production", @live_ids) == live
 }
 
+data PlanView is Json {
+  version: Int,
+  status: Text,
+  conflicts: List<Conflict>,
+  records: List<Shown>,
+}
+
+data Staleness is Json { stale: List<Text> }
+
+fn Server.expect_plan(self, reply: Reply, site: Site, plan: model.Plan) {
+  if plan.status == "discarded" {
+    expect reply.status() == 404
+    return
+  }
+
+  // A plan's links have live ids, so this is the only place for a staging id.
+  var body = with_positions(reply.body, @live_ids)
+  for at, id in @staging_ids {
+    body = body.replace("\"staging_id\":\"{id}\"", "\"staging_id\":{at}")
+  }
+
+  var view = json.decode<PlanView>(body)
+  for edit record in view.records { record.fields.sort_by(shown => shown.name[..]) }
+  view.conflicts.sort_by(conflict => (conflict.record, conflict.field else ""))
+  expect (view.version, view.status) == (plan.version, plan.status)
+  expect view.conflicts == plan.open_conflicts()
+  expect view.records == plan.shown()
+
+  (staged, live) = site.stale(plan)
+  expect json.decode<Staleness>(reply.body).stale.sorted()
+    == if plan.status == "prepared" { @ids(staged, live) } else { [] }
+}
+
 fn compare(seed: u32) {
   with_server(() => {
-    var server = Server { client: add_member("pat", :publisher) }, crashes = random.new(seed)
+    var server = Server { client: add_member("pat", :publisher) }, rng = random.new(seed)
     for (move, refusal, site) in history(seed) {
       (reply, status) = server.make(move)
       if refusal is some(expected) {
         server.expect_refusal(reply, expected)
       } else {
         expect reply.status() == status
-        if move is :prepare(_) and site.plans.last() is some(plan) {
-          expect helpers.column(reply, "staging_id") == server.ids(plan.touched(), [])
+        if move is :prepare(_) {
+          server.expect_plan(reply, site, site.plans[site.plans.size - 1])
         }
+
+        if move is :resolve(number, _) { server.expect_plan(reply, site, site.plans[number]) }
       }
 
-      if crashes.below(40) == 0 {
+      if rng.below(40) == 0 {
         kill()
         start([])
       }
 
       server.expect_records(site)
+      recent = site.plans.size - 1 - rng.below(3)
+      if recent >= 0 {
+        server.expect_plan(server.client.get(server.plans[recent]), site, site.plans[recent])
+      }
     }
   })
 }
@@ -228,4 +299,38 @@ fn compare(seed: u32) {
 test "the server agrees with a plain model of a site" (seed: u32) {
   set_time_limit(5m)
   compare(seed)
+}
+
+const fixed_seeds: u32 = 12
+
+test "the server agrees with the model on the fixed histories" {
+  set_time_limit(5m)
+  compare(u32(each(0..fixed_seeds)))
+}
+
+// Without this, a change to the odds of the moves could leave a case out, and no test would fail.
+test "the fixed histories reach each refusal, each action and mixed choices" {
+  set_time_limit(2m)
+  var refusals = Set<Text>(), actions = Set<Text>(), has_mixed_choices = false
+  for seed in 0..fixed_seeds {
+    for (move, refusal, site) in history(seed) {
+      if refusal is some(made) {
+        refusals.add(made.code)
+      } else if move is :apply(number) {
+        for record in site.plans[number].shown() {
+          actions.add(record.action)
+          sides = record.fields.filter_map(shown => shown.choice)
+          if sides.has(:staging) and sides.has(:production) { has_mixed_choices = true }
+        }
+      }
+    }
+  }
+
+  expect refusals.keys().sorted() == [
+    "already_applied", "already_reversed", "broken_link", "edited_since", "linked_to", "live",
+    "no_such_conflict", "no_such_record", "not_applied", "not_found", "stale", "superseded",
+    "unresolved",
+  ]
+  expect actions.keys().sorted() == ["create", "restore", "skip", "unchanged", "update"]
+  expect has_mixed_choices
 }

@@ -27,13 +27,20 @@ pub data Production {
 
 pub data Record { kind: Text, staging: Staging, production: Production = Production {} }
 
+// With no field, the conflict is that the record was taken down.
+pub data Conflict is Json { record: Int, field: Text? }
+
+pub type Side = staging | production
+pub Side is Json
+
+pub data Choice { conflict: Conflict, side: Side }
+
 pub data Plan {
   selected: List<Int>,
-  staging_wins: Bool,       // in each conflict over a field
-  restores: Bool,           // each record that was taken down
-  seen: List<Record> = [],  // the site as it was when the plan was prepared
-  is_applied: Bool = false,
-  is_reversed: Bool = false,
+  seen: List<Record>,  // the site as it was when the plan was prepared
+  choices: Map<Conflict, Side> = Map(),
+  version: Int = 1,
+  status: Text = "prepared",
   writes: List<(Int, Production)> = [],  // each record's position, and what the plan left there
 }
 
@@ -46,7 +53,9 @@ pub type Move =
   | add_live(kind: Text, fields: Row)
   | hotfix(at: Int, name: Text, cell: Cell?)
   | take_down(Int)
-  | prepare(Plan)
+  | prepare(List<Int>)
+  | resolve(number: Int, choices: List<Choice>)
+  | discard(Int)
   | apply(Int)
   | undo(Int)
 
@@ -122,12 +131,14 @@ fn Site.change(edit self, move: Move) {
         was_taken_down: true,
       }
     }
-    :prepare(plan) => {
-      refuse_any(
-        "no_such_record",
-        staged: plan.selected.filter(at => @records[at].staging.is_deleted),
-      )
-      @plans.push(Plan { ..plan, seen: @records })
+    :prepare(selected) => {
+      refuse_any("no_such_record", staged: selected.filter(at => @records[at].staging.is_deleted))
+      @plans.push(Plan { selected, seen: @records })
+    }
+    :resolve(number, choices) => @plans[number].resolve(choices)
+    :discard(number) => {
+      @plans[number].check_is_waiting()
+      @plans[number].status = "discarded"
     }
     :apply(number) => @apply(number)
     :undo(number) => @undo(number)
@@ -167,26 +178,42 @@ fn Site.check_links(self, before: Site) {
   refuse_any("broken_link", staged: staged.map(link => link.1))
 }
 
-fn promoted(record: Record, staging_wins: Bool) -> Row {
-  Record { staging, production, .. } = record
-  var row = copy production.fields
+fn Record.change(self, name: Str) -> Text {
+  (baseline, staged, live) =
+    (@production.baseline.get(name), @staging.fields.get(name), @production.fields.get(name))
+  if staged == live {
+    return if staged == baseline { "unchanged" } else { "same_in_both" }
+  }
+
+  if live == baseline { return "staging_only" }
+  if staged == baseline { "production_only" } else { "conflict" }
+}
+
+// Returns the record's live fields after the plan, if its open conflicts all go to one side.
+fn Plan.promoted(self, at: Int, open_side: Side) -> Row {
+  record = @seen[at]
+  var row = copy record.production.fields
   for name in field_names {
-    is_hotfixed = production.fields.get(name) != production.baseline.get(name)
-    if staging.fields.get(name) != production.baseline.get(name)
-        and (staging_wins or not is_hotfixed) {
-      row = with_cell(row, name, staging.fields.get(name))
+    side = @choices.get(Conflict { record: at, field: name }) else open_side
+    if record.change(name) == "staging_only"
+        or (record.change(name) == "conflict" and side is :staging) {
+      row = with_cell(row, name, record.staging.fields.get(name))
     }
   }
 
   row
 }
 
-// Returns the selected records, and those that they lead to through drafts that aren't live.
-fn Plan.gathered(self, links: fn(Int) -> List<Int>) -> List<Int> {
-  var found = copy @selected
+fn Plan.keeps_down(self, at: Int) -> Bool {
+  @choices.get(Conflict { record: at, field: none }) == :production
+}
+
+// Returns the selected records, and those that they may lead to through drafts that aren't live.
+fn Plan.needed(self) -> List<Int> {
+  var found = Set.of(@selected).keys()
   for _ in @seen {
-    for at in copy found {
-      for to in links(at) {
+    for at in found.filter(each => not @keeps_down(each)) {
+      for to in targets(@promoted(at, :staging)) + targets(@promoted(at, :production)) {
         if not @seen[to].production.is_live and not @seen[to].staging.is_deleted {
           found.push_unique(to)
         }
@@ -194,18 +221,107 @@ fn Plan.gathered(self, links: fn(Int) -> List<Int>) -> List<Int> {
     }
   }
 
-  found.sorted()
+  found.filter(at => not @keeps_down(at)).sorted()
 }
 
-pub fn Plan.touched(self) -> List<Int> {
-  @gathered(at => targets(promoted(@seen[at], true)) + targets(promoted(@seen[at], false)))
+pub fn Plan.touched(self) -> List<Int> { Plan { ..self, choices: Map() }.needed() }
+
+pub fn Plan.conflicts(self) -> List<Conflict> {
+  var found = List<Conflict>()
+  for record in @touched() {
+    if @seen[record].production.was_taken_down { found.push(Conflict { record, field: none }) }
+    for field in field_names {
+      if @seen[record].change(field) == "conflict" { found.push(Conflict { record, field }) }
+    }
+  }
+
+  found
 }
 
-fn Plan.keeps_down(self, at: Int) -> Bool { @seen[at].production.was_taken_down and not @restores }
+pub fn Plan.open_conflicts(self) -> List<Conflict> {
+  needed = @needed()
+  @conflicts().filter(conflict => needed.has(conflict.record) and not @choices.has(conflict))
+}
 
-fn Plan.needed(self) -> List<Int> {
-  @gathered(at => if @keeps_down(at) { [] } else { targets(promoted(@seen[at], @staging_wins)) })
-    .filter(at => not @keeps_down(at))
+fn Plan.check_is_waiting(self) {
+  refuse_if(@status == "discarded", "not_found")
+  refuse_if(@status != "prepared", "already_applied")
+}
+
+fn Plan.resolve(edit self, choices: [Choice]) {
+  @check_is_waiting()
+  (conflicts, earlier) = (@conflicts(), copy @choices)
+  refuse_any(
+    "no_such_conflict",
+    live: choices
+      .filter(choice => not conflicts.has(choice.conflict))
+      .map(choice => choice.conflict.record),
+  )
+  for Choice { conflict, side } in choices { @choices[conflict] = side }
+  if @choices != earlier { @version += 1 }
+}
+
+// What a publisher is shown of one of a plan's records.
+pub data Shown is Json {
+  staging_id: Int,
+  live_id: Int,
+  kind: Text,
+  selected: Bool,
+  action: Text,
+  takedown_choice: Side?,
+  fields: List<ShownField>,
+}
+
+pub data ShownField {
+  name: Text,
+  change: Text,
+  baseline: Cell?,
+  staging: Cell?,
+  production: Cell?,
+  choice: Side?,
+}
+
+fn Plan.action(self, at: Int) -> Text {
+  production = @seen[at].production
+  if production.is_live {
+    return if @promoted(at, :production) == production.fields { "unchanged" } else { "update" }
+  }
+
+  if not @needed().has(at) {
+    "skip"
+  } else if production.was_taken_down {
+    "restore"
+  } else {
+    "create"
+  }
+}
+
+pub fn Plan.shown(self) -> List<Shown> {
+  @touched().map(at => {
+    record = @seen[at]
+    fields = field_names.map(name => ShownField {
+      name,
+      change: record.change(name),
+      baseline: record.production.baseline.get(name),
+      staging: record.staging.fields.get(name),
+      production: record.production.fields.get(name),
+      choice: @choices.get(Conflict { record: at, field: name }),
+    })
+
+    Shown {
+      staging_id: at,
+      live_id: at,
+      kind: record.kind,
+      selected: @selected.has(at),
+      action: @action(at),
+      takedown_choice: @choices.get(Conflict { record: at, field: none }),
+      // A field that both sides have removed has nothing to show.
+      fields: fields.filter(
+        field => field.change != "unchanged"
+          and (field.staging is not none or field.production is not none)
+      ),
+    }
+  })
 }
 
 // Returns the plan's records that have changed in staging, and those that have in production.
@@ -218,16 +334,17 @@ pub fn Site.stale(self, plan: Plan) -> (List<Int>, List<Int>) {
 
 fn Site.apply(edit self, number: Int) {
   plan = copy @plans[number]
-  refuse_if(plan.is_applied, "already_applied")
+  plan.check_is_waiting()
   (staged, live) = @stale(plan)
   refuse_any("stale", staged, live)
+  refuse_any("unresolved", live: plan.open_conflicts().map(conflict => conflict.record))
 
-  @plans[number].is_applied = true
+  @plans[number].status = "applied"
   for at in plan.needed() {
     Record { staging, production, .. } = copy @records[at]
     if production.is_live and staging.fields == production.baseline { continue }
     @records[at].production = Production {
-      fields: promoted(@records[at], plan.staging_wins),
+      fields: plan.promoted(at, :production),
       version: production.version + 1,
       baseline: staging.fields,
       is_live: true,
@@ -240,8 +357,9 @@ fn Site.apply(edit self, number: Int) {
 
 fn Site.undo(edit self, number: Int) {
   plan = copy @plans[number]
-  refuse_if(not plan.is_applied, "not_applied")
-  refuse_if(plan.is_reversed, "already_reversed")
+  refuse_if(plan.status == "discarded", "not_found")
+  refuse_if(plan.status == "prepared", "not_applied")
+  refuse_if(plan.status == "reversed", "already_reversed")
   refuse_any(
     "superseded",
     live: plan.writes
@@ -273,5 +391,5 @@ fn Site.undo(edit self, number: Int) {
   }
 
   refuse_any("edited_since", live: edited)
-  @plans[number].is_reversed = true
+  @plans[number].status = "reversed"
 }
