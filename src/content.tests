@@ -24,3 +24,19 @@ test "text and names are refused just when they hold a staging id, wherever it i
     expect (FieldName.of(text) is none) == (has_staging_id(text) or not (1 <= text.size <= 100))
   }
 }
+
+test "a size counts names, texts and labels, and 100 for each field and item" {
+  labeled = Link { link: 1, label: "top" }
+  cases: List<(Value<Int>, Int)> = [
+    (:number(1), 104),
+    (:text("é"), 106),
+    (:link(labeled), 107),
+    (:list([:text("ab"), :link(labeled), :link(Link { link: 1 })]), 409),
+  ]
+
+  for (value, size) in cases {
+    var fields: Fields<Int> = Map()
+    fields["name"] = value
+    expect size_of(fields) == size
+  }
+}

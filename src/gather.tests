@@ -75,3 +75,13 @@ test "a selection has to name records in staging" {
     expect ed.get("/plans").int_at("plans.size") == 0
   })
 }
+
+test "a plan's size counts each record in staging, in production and at its last promotion" {
+  with_server(() => {
+    pat = add_member("pat", :publisher)
+    full = field("a", json.quote("x".repeat(499_899)))
+    ids = List.filled_by(13, _ => add_live(pat, full).1) + [stage(pat, full)]
+    expect plan_for(pat, ids).status() == 201
+    expect plan_for(pat, ids + [stage(pat, `{"a":1}`)]).status() == 413
+  })
+}

@@ -49,6 +49,41 @@ test "an emergency edit that races with a promotion or a reversal is never lost"
   })
 }
 
+test "a choice that races with applying a plan is either refused or stops it" {
+  with_server(() => {
+    (pat, sam) = (add_member("pat", :publisher), add_member("sam", :publisher))
+    (page, staged) = add_live(pat, `{"a":1}`)
+    set(pat, staged, `{"a":2}`)
+    set(pat, page, `{"a":3}`)
+    plan = prepare(pat, [staged])
+    seen = choose(pat, plan, page, "a", "production").int_at("version")
+    statuses = simulate(only: [], () => tasks.map_index(2, i => {
+      if i == 0 { return choose(sam, plan, page, "a", "staging").status() }
+      pat.post("{plan}/apply?version={seen}", "").status()
+    }))
+
+    expect statuses.sorted() == [200, 409] and fields_of(pat, page) == `{"a":3}`
+  })
+}
+
+test "a publisher who is demoted changes production no more, even with a request under way" {
+  with_server(() => {
+    (admin, pat) = (signed_in("admin"), add_member("pat", :publisher))
+    member = "/members/{admin.get("/members").text_at("members.1.id")}"
+    plan = prepare(pat, [stage(pat, `{}`)])
+    statuses = simulate(only: [], () => tasks.map_index(2, i => {
+      if i == 0 {
+        admin.patch(member, `{"role":"editor"}`).status()
+      } else {
+        apply(pat, plan).status()
+      }
+    }))
+
+    expect statuses[0] == 200 and (statuses[1], live_count(admin)) is (200, 1) | (403, 0)
+    expect helpers.post_page(pat, "production", `{}`).status() == 403
+  })
+}
+
 // This runs many times, with a crash, a power loss or a bad disk at each write and sync in turn.
 test "whatever fails, a plan is applied and reversed whole or not at all" {
   with_server(() => {

@@ -91,3 +91,19 @@ test "a record that was taken down comes back only by choice, and with its emerg
     expect fields_of(pat, live_id(pat, page)) == field("form", link(form))
   })
 }
+
+test "plans are listed newest first, with who prepared, applied and reversed each" {
+  with_server(() => {
+    (ed, pat) = (add_member("ed", :editor), add_member("pat", :publisher))
+    page = stage(ed, `{}`)
+    (older, newer) = (helpers.prepare(ed, [page]), helpers.prepare(ed, [page]))
+    _ = helpers.apply(pat, older)
+    _ = helpers.undo(add_member("sam", :publisher), older)
+
+    first = ed.get("/plans?limit=1")
+    expect first.int_at("plans.size") == 1 and "/plans/{first.text_at("plans.0.id")}" == newer
+    second = ed.get("/plans?from={first.text_at("next")}")
+    expect ["prepared", "applied", "reversed"].map(deed => second.text_at("plans.0.{deed}.name"))
+      == ["ed", "pat", "sam"]
+  })
+}

@@ -1,7 +1,8 @@
+import json
 import server/scenarios
 import ./helpers {
   add_live, add_member, expect_refusal, field, fields_of, link, live_count, live_id, patch, path_of,
-  post_page, set, stage, with_server,
+  post_page, promote, set, stage, with_server,
 }
 
 with scenarios
@@ -77,5 +78,52 @@ test "a staging id can't be pasted into any part of a record, in either environm
         expect patch(pat, id, pasted.replace("ID", id)).status() == 400
       }
     }
+  })
+}
+
+test "an emergency edit or a takedown can insist on the version that was seen" {
+  with_server(() => {
+    pat = add_member("pat", :publisher)
+    (page, _) = add_live(pat, `{"a":1}`)
+    set(pat, page, `{"a":2}`)
+    expect pat.patch("{path_of(page)}?version=1", `{"fields":{"a":3}}`).text_at("error")
+      == "wrong_version"
+    expect pat.delete("{path_of(page)}?version=1").text_at("error") == "wrong_version"
+    expect fields_of(pat, page) == `{"a":2}`
+    expect pat.patch("{path_of(page)}?version=2", `{"fields":{"a":3}}`).status() == 200
+    expect pat.delete("{path_of(page)}?version=3").status() == 204
+  })
+}
+
+test "a live record has the same limit on size, but can be mended if a merge took it over" {
+  with_server(() => {
+    pat = add_member("pat", :publisher)
+    expect post_page(pat, "production", field("a", json.quote("x".repeat(499_900)))).status() == 413
+
+    (page, staged) = add_live(pat, `{}`)
+    set(pat, page, field("a", json.quote("x".repeat(499_899))))
+    expect patch(pat, page, `{"b":1}`).status() == 413
+
+    set(pat, staged, `{"b":"old"}`)
+    _ = promote(pat, [staged])
+    expect patch(pat, page, `{"b":"new"}`).status() == 200
+    expect patch(pat, page, `{"b":"newer"}`).status() == 413
+  })
+}
+
+test "paging through production passes over the records that are down" {
+  with_server(() => {
+    pat = add_member("pat", :publisher)
+    ids = List.filled_by(6, _ => add_live(pat, `{}`).0)
+    for at in [0, 1, 3] { expect pat.delete(path_of(ids[at])).status() == 204 }
+
+    var listed = List<Text>(), cursor: Text? = ""
+    while cursor is some(from) {
+      page = json.parse(pat.get("/production/records?limit=2&from={from}").body)
+      for record in page.at("records").items() { listed.push(record.at("id").text()) }
+      cursor = page.at("next").opt_text()
+    }
+
+    expect listed == [ids[2], ids[4], ids[5]]
   })
 }

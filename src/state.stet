@@ -188,6 +188,10 @@ pub State is saved_state.Stored {
     )
     proved require kept_steps
 
+    kept_together =
+      tx.keeps_rule("a discarded plan leaves no steps behind", steps_go_with_plans(before, after))
+    proved require kept_together
+
     tx.guard_rule("only the choices in a plan's step change", only_choices_change(before, after))
     tx.guard_rule(
       "only a publisher resolves, applies or reverses a plan",
@@ -290,4 +294,11 @@ fn promotions_follow_plans(before: State, after: State) -> Bool {
 
 fn State.progress_of(self, plan_id: Str) -> Progress? {
   @plans.read(plan_id, header => header.progress)
+}
+
+fn steps_go_with_plans(before: State, after: State) -> Bool {
+  after.plans.all_changes(
+    before.plans,
+    (id, _, now) => now is not none or after.steps.count_under(id) == 0,
+  )
 }

@@ -215,3 +215,14 @@ test "a baseline goes back only as the plan that set it is reversed" {
     expect allowed == (owner == "applied" and is_reversed)
   }
 }
+
+test "a discarded plan leaves no steps behind" {
+  for removes_steps in [false, true] {
+    allowed = is_allowed_after(state => put_step(edit state, "prepared"), :editor, state => {
+      state.plans.remove("prepared")
+      if removes_steps { state.steps.remove(("prepared", live_id(3))) }
+    })
+
+    expect allowed == removes_steps
+  }
+}
