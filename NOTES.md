@@ -54,7 +54,8 @@
   applied again.
 - A field that was put back to its old value by hand doesn't stop a reversal.
 - A reversal leaves a record that has been taken down as down, with any edits made since the plan.
-- A reversal is refused if it would break a link.
+- A reversal is refused if it would break a link: as `linked_to` if it would remove the link's
+  target, and as `broken_link` if the target is already down.
 - A plan is kept until it's discarded, and for good once it's applied.
 
 **Members and limits**

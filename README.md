@@ -62,8 +62,9 @@ production, and an **admin** can also manage members.
   (the label is optional), or a list of texts and links. Staging ids begin with `stg_`, and live
   ones with `live_`.
 - **A plan** lists its open `conflicts`, the ids that have gone `stale`, and its `records`. Each
-  record has an `action` (`create`, `update`, `restore`, `unchanged` or `skip`), which assumes that
-  production wins an open conflict over a field. Each field that differs has its `baseline` (its
+  record has an `action` (`create`, `update`, `restore`, `unchanged` or `skip`). While a conflict is
+  open, a live record's action assumes that production wins it, and a missing record that either
+  side would need is shown as `create` or `restore`. Each field that differs has its `baseline` (its
   value at the last promotion), `staging` and `production` values. A conflict with no `field` means
   that the record was taken down in production, and choosing `staging` brings it back.
 - **Lists** of records and plans take `?limit=` (up to 200) and `?from=`, the last reply's `next`.
@@ -76,27 +77,59 @@ production, and an **admin** can also manage members.
 ## What's proved, and what isn't
 
 **Proved,** for every input of the functions that decide these things:
-- A field that staging hasn't changed keeps its production value, and one that only staging has
-  changed gets staging's. A field is in conflict exactly when both changed it, to different values.
-  An emergency edit is overwritten only if staging changed the field too, and staging was chosen.
-- A plan applies only if each of its records has the version that it had when the plan was prepared,
-  in staging and in production. It's called stale only if one doesn't.
-- Following links from the selected records finds all that they lead to, and nothing else, in
-  circles too. That's the search that decides which of a plan's records count. Which links it's
-  given, and gathering the records in the first place, are only tested.
-- Reversing one record puts back each field that still has the value that the plan gave it, and
-  leaves the others alone. It doesn't remove a record whose fields differ from what the plan wrote.
+- **Merging.** A field that staging hasn't changed keeps its production value, and one that only
+  staging has changed gets staging's. A field is in conflict exactly when both changed it, to
+  different values. An emergency edit is overwritten only if staging changed the field too, and
+  staging was chosen. Making a choice changes that one choice alone.
+- **Translating.** In either direction, each link leads to its own target's counterpart, with its
+  label and its place in a list, and all other content is the same.
+- **Gathering.** A plan has each selected record, each missing one in staging that those may link
+  to, and so on, in circles too. It has no others. It holds each as it is in both environments, with
+  nothing chosen. This relies on the store's index, which keeps two drafts from sharing a live id.
+  Adding up a plan's size for its limit is only tested.
+- **Showing.** Each of a plan's records is shown once, with the action that applying it would take,
+  and the true values of each field that would change. Its open conflicts are just those without a
+  choice, in the records that could go live.
+- **Applying.** A plan is refused exactly when one of its records has another version than when it
+  was prepared, a conflict is open, or a link would break. Otherwise each record that's still needed,
+  isn't kept down and has something to promote is saved with its merged fields and its new baseline.
+  Every other record is left alone.
+- **Reversing.** A reversal is refused exactly when a record's latest promotion is another plan's, a
+  link would break, or a live record has a later edit in the way. An edit is in the way if its
+  record would be removed, or if it gave a third value to a field that the plan changed. Otherwise
+  each field that still has the plan's value goes back, and so does the baseline. Later edits stay,
+  a record that's down stays down, and every other record is left alone.
+
+These proofs stop at the routes. That a route calls them with the right plan, saves the steps and
+choices that it's given, and sends the right reply is only tested. So are a refusal's code and the
+records that it names. A proof says nothing about a call that panics, which saves nothing.
+
+**Proved for every route,** and also checked at every change:
+- Links in live records lead to live records, and those in staging to staging records.
+- Every change to a record raises its version. A staging record keeps its live id, and isn't deleted
+  while it's live.
+- A plan is applied and reversed at most once. Its steps don't change once it's applied, and they go
+  with it if it's discarded.
 
 **Ruled out by types:** a link in production can only hold a live id.
 
-**Checked at every change,** which saves nothing if one is broken: links in live records lead to
-live records, and those in staging to staging records. Every change raises a record's version. Only
-a publisher changes production. A plan is applied and reversed at most once. Text is checked for
-pasted staging ids as it comes in.
+**Checked at every change, but not proved.** A change that breaks one of these saves nothing:
+- Only a publisher changes production, or resolves, applies or reverses a plan.
+- Only the choices in a plan's step change.
+- A record goes live, or gets another baseline, only as it's made in production, as a plan that
+  compared it as it is now is applied, or as its latest plan is reversed.
 
-**Only tested:** all the rest, including translating links, the routes that feed those functions and
-save their answers, refusing a plan with open conflicts, and the order of reversals. The tests
-compare the server with a plain model over random histories, race publishers against each other,
-crash it and fail its disk while it applies and reverses a plan, and try each route as each role.
-test/largest.py runs the largest plans through the built server, where each request takes under a
-second. The store and sign-in come from Stet's server library, and are trusted.
+Text, labels and names are checked for pasted staging ids as they come in. Finding those is only
+tested, against a plain scan.
+
+**Only tested:** all the rest, including editing records, sizes, paging, and that a plan is applied
+whole or not at all.
+- src/histories.tests compares the server with a plain model over random histories, with every kind
+  of value, deletions, records made in production and a separate choice for each conflict. It
+  compares both environments, what a plan shows, and each refusal's code and records.
+- src/main.tests races publishers against each other, crashes the server and fails its disk while it
+  applies and reverses a plan, and tries each route as each role.
+- test/largest.py runs the largest plans through the built server. Each request took under a second
+  when it was last measured.
+
+The store and sign-in come from Stet's server library, and are trusted, by the proofs too.
