@@ -171,6 +171,41 @@ test "a reversal brings back neither a record that was taken down, nor a link to
   })
 }
 
+test "a record that's down keeps its emergency edits when the plan that created it is reversed" {
+  with_server(() => {
+    pat = add_member("pat", :publisher)
+    staged = stage(pat, `{"title":"Old","phone":"111","banner":"Sale"}`)
+    (created, page) = (promote(pat, [staged]), live_id(pat, staged))
+    set(pat, page, `{"phone":"999","banner":null}`)
+    expect pat.delete(path_of(page)).status() == 204
+    expect undo(pat, created).status() == 200 and live_count(pat) == 0
+
+    set(pat, staged, `{"title":"New"}`)
+    restoring = prepare(pat, [staged])
+    chosen = helpers.choose(pat, restoring, page, none, "staging")
+    expect [0, 1, 2].map(at => chosen.text_at("records.0.fields.{at}.change"))
+      == ["staging_only", "production_only", "production_only"]
+    expect helpers.apply(pat, restoring).status() == 200
+    expect fields_of(pat, page) == `{"phone":"999","title":"New"}`
+  })
+}
+
+test "a value that was put back by hand outlasts reversals and the next promotion" {
+  with_server(() => {
+    pat = add_member("pat", :publisher)
+    (page, staged) = add_live(pat, `{"price":100,"rank":1}`)
+    set(pat, staged, `{"rank":2}`)
+    first = promote(pat, [staged])
+    set(pat, staged, `{"price":1,"rank":3}`)
+    second = promote(pat, [staged])
+    set(pat, page, `{"price":100}`)
+    for path in [second, first].first_items(each(0..=2)) { expect undo(pat, path).status() == 200 }
+
+    _ = promote(pat, [staged])
+    expect fields_of(pat, page) == `{"price":100,"rank":3}`
+  })
+}
+
 test "a link that a reversal would restore is called broken, even if the plan wrote its target" {
   with_server(() => {
     pat = add_member("pat", :publisher)
