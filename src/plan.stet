@@ -199,6 +199,16 @@ pub fn Step.undone(self, current: Live) -> Live? {
     current.fields == @merged()
   }
 
+  // An emergency edit that stays is still known as one, so no plan overwrites it without asking.
+  claim if result is some(undone) {
+    every name: FieldName {
+      now = current.fields.get(name)
+      if now != current.baseline.get(name) and undone.fields.get(name) == now {
+        undone.baseline.get(name) != now
+      }
+    }
+  }
+
   // This is a promotion of the old values, with those that the step wrote as its baseline.
   applied = @merged()
   comparison = Comparison { baseline: applied, staged: @before.fields, live: current.fields }
