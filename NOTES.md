@@ -7,6 +7,10 @@
   be live still.
 - **What if production was edited after a plan was applied, and the plan is then reversed?** Edits
   to other fields stay. If the reversal would overwrite or remove an edit, all of it is refused.
+- **Does a value that was put back by hand outlast a reversal?** Say a plan changes a price from 100
+  to 1, a publisher sets it to 100 again, and the plan is then reversed. Taken as yes: it's still an
+  emergency edit, so later plans keep 100, and ask if staging changes the price again. The other
+  reading is that it was just the reversal done early, and the next plan publishes 1 without asking.
 - **Is taking a live record down an emergency edit?** Taken as yes, so a plan that would bring it
   back has a conflict.
 - **Are deletions promoted?** Taken as no. Removing a field is promoted, but only a publisher
@@ -50,8 +54,8 @@
 - Choices can be changed until the plan is applied. A plan that would leave a link broken, as by
   keeping a needed record down, is refused when it's applied.
 - Plans that changed the same record are reversed from the latest back.
-- A reversal leaves staging alone, so its changes show up in the next plan. A reversed plan can't be
-  applied again.
+- A reversal leaves staging alone, so the changes that it took back show up in the next plan. A
+  reversed plan can't be applied again.
 - A field that was put back to its old value by hand doesn't stop a reversal.
 - A reversal leaves a record that has been taken down as down, with any edits made since the plan.
 - A reversal is refused if it would break a link: as `linked_to` if it would remove the link's

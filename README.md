@@ -97,8 +97,9 @@ production, and an **admin** can also manage members.
 - **Reversing.** A reversal is refused exactly when a record's latest promotion is another plan's, a
   link would break, or a live record has a later edit in the way. An edit is in the way if its
   record would be removed, or if it gave a third value to a field that the plan changed. Otherwise
-  each field that still has the plan's value goes back, and so does the baseline. Later edits stay,
-  a record that's down stays down, and every other record is left alone.
+  each field that still has the plan's value goes back, and so does its baseline if the plan moved
+  that. Later edits stay, and each emergency edit that stays is still known as one. A record that's
+  down stays down, and every other record is left alone.
 
 These proofs stop at the routes. That a route calls them with the right plan, saves the steps and
 choices that it's given, and sends the right reply is only tested. So are a refusal's code and the

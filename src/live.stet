@@ -15,7 +15,7 @@ pub data Live {
   status: Status,
   fields: Fields<LiveId>,
   baseline: Fields<LiveId>,
-  promoted_by: Text? = none,  // The id of the plan that set the baseline.
+  promoted_by: Text? = none,  // The latest plan that wrote it, and hasn't been reversed.
 }
 
 // Stands for a record that has no row yet. Against an empty baseline, all of its fields are new.

@@ -66,9 +66,22 @@ pub fn Comparison.merged(self, choices: Choices) -> Fields<LiveId> {
     }
   }
 
-  var fields = @live.filter((name, _) => @staged.has(name) or not @takes_staged(name, choices))
-  for name, value in @staged {
-    if @takes_staged(name, choices) { fields[name] = value }
+  mixed(@live, @staged, name => @takes_staged(name, choices))
+}
+
+// Returns `kept`, with some fields as they are in `other`, which may lack them.
+pub fn mixed(
+  kept: Fields<LiveId>,
+  other: Fields<LiveId>,
+  takes_other: fn(FieldName) -> Bool,
+) -> Fields<LiveId> {
+  claim every name: FieldName {
+    result.get(name) == if takes_other(name) { other.get(name) } else { kept.get(name) }
+  }
+
+  var fields = kept.filter((name, _) => other.has(name) or not takes_other(name))
+  for name, value in other {
+    if takes_other(name) { fields[name] = value }
   }
 
   fields

@@ -370,11 +370,14 @@ fn Site.undo(edit self, number: Int) {
   var edited = List<Int>()
   for (at, after) in plan.writes {
     (before, now) = (plan.seen[at].production, copy @records[at].production)
-    var fields = copy now.fields
+    var fields = copy now.fields, baseline = copy now.baseline
     for name in field_names {
       (was, wrote, has) = (before.fields.get(name), after.fields.get(name), now.fields.get(name))
       if has == wrote {
         fields = with_cell(fields, name, was)
+        if after.baseline.get(name) != before.baseline.get(name) {
+          baseline = with_cell(baseline, name, before.baseline.get(name))
+        }
       } else if now.is_live and (not before.is_live or (was != wrote and was != has)) {
         edited.push(at)
       }
@@ -385,7 +388,7 @@ fn Site.undo(edit self, number: Int) {
       ..status,
       fields,
       version: now.version + 1,
-      baseline: before.baseline,
+      baseline,
       last_plan: before.last_plan,
     }
   }

@@ -167,17 +167,27 @@ pub spec fn Step.is_blocked_by(self, current: Live) -> Bool {
   }
 }
 
-// Each field goes back unless it has been edited since, and a record that's down stays down.
+// The record is as it was before the step, but for later edits. One that's down stays down.
 pub spec fn Step.is_undone_in(self, current: Live, undone: Live) -> Bool {
   undone.version > current.version
     and undone.kind == @before.kind
-    and undone.baseline == @before.baseline
     and undone.promoted_by == @before.promoted_by
     and undone.status == (if current.is_published() { @before.status } else { current.status })
-    and every name: FieldName {
-      now = current.fields.get(name)
-      undone.fields.get(name) == if now == @outcome(name) { @before.fields.get(name) } else { now }
-    }
+    and @are_fields_undone_in(current, undone)
+}
+
+// Each field goes back unless it has been edited since, and so does its baseline if the step moved
+// that.
+spec fn Step.are_fields_undone_in(self, current: Live, undone: Live) -> Bool {
+  opaque
+
+  every name: FieldName {
+    goes_back = current.fields.get(name) == @outcome(name)
+    was_moved = @staged.get(name) != @before.baseline.get(name)
+    undone.fields.get(name) == (if goes_back { @before } else { current }).fields.get(name)
+      and undone.baseline.get(name)
+        == (if goes_back and was_moved { @before } else { current }).baseline.get(name)
+  }
 }
 
 // Returns the record with this step taken back, or none if that would lose a later emergency edit.
@@ -221,6 +231,11 @@ pub fn Step.undone(self, current: Live) -> Live? {
     version: current.version + 1,
     status: if current.is_published() { @before.status } else { current.status },
     fields: comparison.merged(Map()),
+    // An edited field keeps its baseline, since the edit may have the old baseline's value.
+    baseline: merge.mixed(current.baseline, @before.baseline, name => {
+      current.fields.get(name) == applied.get(name)
+        and @staged.get(name) != @before.baseline.get(name)
+    }),
   }
 }
 

@@ -225,9 +225,15 @@ fn live_links_hold(before: State, after: State) -> Bool {
     if row is some(record) and record.is_published() {
       content.links_in(record.fields).all(target => after.is_live(target))
     } else {
-      after.production.count_by(it => it.links_to, id) == 0
+      not after.is_linked_to(id)
     }
   })
+}
+
+fn State.is_linked_to(self, id: LiveId) -> Bool {
+  claim result == any source: LiveId { @has_live_link(source, id) }
+
+  @production.count_by(it => it.links_to, id) > 0
 }
 
 fn live_versions_rise(before: State, after: State) -> Bool {
