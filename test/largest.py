@@ -48,6 +48,11 @@ class Server:
         print(f"  {method} {path}: {time.monotonic() - began:.2f} s", flush=True)
         return reply
 
+    def cpu_seconds(self):
+        with open(f"/proc/{self.process.pid}/stat") as stat:
+            user, system = stat.read().rpartition(")")[2].split()[11:13]
+        return (int(user) + int(system)) / os.sysconf("SC_CLK_TCK")
+
     def stage(self, count):
         new = {"kind": "page", "fields": {}}
         return in_parallel(lambda _: self.call("POST", "/staging/records", new, 201), range(count))
@@ -104,6 +109,20 @@ def most_links(server):
     circle(server, MAX_RECORDS, lambda link: {"items": [link(n + 1) for n in range(per_page)]})
 
 
+def largest_menus(server):
+    """Each page links to every menu, and each menu to every page."""
+    menus, pages = server.stage(18), server.stage(MAX_RECORDS - 18)
+    for sources, targets in [(menus, pages), (pages, menus)]:
+        fields = {"items": [{"link": target["id"]} for target in targets]}
+        server.patch("staging", {source["id"]: fields for source in sources})
+
+    began = server.cpu_seconds()
+    plan = server.timed("POST", "/plans", {"records": [pages[0]["id"]]}, 201)
+    assert server.cpu_seconds() - began < 3, "emergency edits would wait too long for this plan"
+    server.timed("POST", f"/plans/{plan['id']}/apply")
+    assert len(server.production()) == MAX_RECORDS
+
+
 def largest_records(server):
     circle(server, 40, lambda link: {"body": "x" * 499_000, "next": link(1)})
 
@@ -130,7 +149,7 @@ def most_conflicts(server):
     assert server.production() == before
 
 
-for case in [most_records, most_links, largest_records, most_conflicts]:
+for case in [most_records, most_links, largest_menus, largest_records, most_conflicts]:
     print(case.__name__, flush=True)
     with Server(case.__name__) as running:
         case(running)
