@@ -149,7 +149,42 @@ def most_conflicts(server):
     assert server.production() == before
 
 
-for case in [most_records, most_links, largest_menus, largest_records, most_conflicts]:
+def link_costs(server, target_fields):
+    """Returns the CPU time of each route that follows links, if they all lead to one such record."""
+    costs = {}
+
+    def measured(name, work):
+        began = server.cpu_seconds()
+        result = work()
+        costs[name] = server.cpu_seconds() - began
+        return result
+
+    def add(environment, fields):
+        return server.call("POST", f"/{environment}/records", {"kind": "page", "fields": fields}, 201)
+
+    def add_menus(environment, target_id):
+        fields = {"items": [{"link": target_id}] * 4_900}
+        ids = measured(f"add in {environment}", lambda: [add(environment, fields)["id"] for _ in range(10)])
+        measured(f"edit in {environment}", lambda: server.patch(environment, {id: {"a": 1} for id in ids}))
+        return ids
+
+    target = add("staging", target_fields)
+    selection = {"records": add_menus("staging", target["id"])}
+    plan = measured("prepare", lambda: server.call("POST", "/plans", selection, 201))
+    for action in ["apply", "reverse"]:
+        measured(action, lambda: server.call("POST", f"/plans/{plan['id']}/{action}"))
+    add_menus("production", add("production", target_fields)["id"])
+    return costs
+
+
+def largest_targets(server):
+    """A link costs about the same, however large the record that it leads to."""
+    small, large = (link_costs(server, {f"{n:04}": 1 for n in range(count)}) for count in [0, 4_800])
+    slower = {name: (small[name], large[name]) for name in small if large[name] > 3 * small[name] + 0.5}
+    assert not slower, slower
+
+
+for case in [most_records, most_links, largest_menus, largest_records, most_conflicts, largest_targets]:
     print(case.__name__, flush=True)
     with Server(case.__name__) as running:
         case(running)
