@@ -91,7 +91,10 @@ pub fn State.is_live(self, id: LiveId) -> Bool {
 pub fn State.staging_id_of(self, id: LiveId) -> StagingId? {
   claim every other: StagingId { (result == other) == @are_counterparts(other, id) }
 
-  @staging.find(it => it.live_id, id)?.0
+  // This is called for each link, and `find` would copy the whole record.
+  ids = @staging.all_with_key(it => it.live_id, id).keys()
+  if ids.size > 1 { panic("two staging records share a live id") }
+  ids.first()
 }
 
 pub spec fn State.are_counterparts(self, staging_id: StagingId, live_id: LiveId) -> Bool {
