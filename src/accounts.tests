@@ -1,3 +1,4 @@
+import json
 import server/scenarios { anonymous, as_user }
 import ./helpers { add_member, signed_in, with_server }
 
@@ -32,5 +33,26 @@ test "a member replaces the password that the admin gave them" {
       .with_login(anonymous().post("/login", `{"name":"ed","password":"only ed knows"}`))
     expect ed.post("/logout", "").status() == 204
     expect ed.post("/logout", "").status() == 401
+  })
+}
+
+test "a password that's refused is told the limit, and no records are named" {
+  with_server(() => {
+    admin = signed_in("admin")
+    for (password, reason) in [
+      (Text("a"), "8"),
+      ("a".repeat(5_000), "4096"),
+      (Text("password"), "common"),
+    ] {
+      new = json.object().put("name", "ed").put("password", password).put("role", "editor")
+      change = json.object().put("password", "admin password").put("new_password", password)
+      for reply in [
+        admin.post("/members", new.finish()),
+        admin.post("/password", change.finish()),
+      ] {
+        expect reply.status() == 400 and reply.text_at("error") == "bad_password"
+        expect reply.text_at("message").contains(reason) and not reply.contains("records")
+      }
+    }
   })
 }
