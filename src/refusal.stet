@@ -25,9 +25,13 @@ pub fn if_any<Id: Key + Copy + Shown>(records: [Id], reason: Reason) {
 
 data RefusalView is Json { error: Text, message: Text, records: List<Text> }
 
-// Makes the response for every failure.
+// Makes the response for every failure. The library's may have sentences too, which it fills in.
 pub fn respond(request: Request, failure: error.Error) -> Response {
-  (message, named) = failure.sentence() else return http.coded_errors(request, failure)
-  view = RefusalView { error: failure.client_code(), message, records: named.map(pair => pair.1) }
-  http.json(failure.status, json.encode(view))
+  code = failure.client_code()
+  if Reason.from_name(code) is not none and failure.sentence() is some((message, named)) {
+    view = RefusalView { error: code, message, records: named.map(pair => pair.1) }
+    return http.json(failure.status, json.encode(view))
+  }
+
+  http.coded_errors(request, failure)
 }
