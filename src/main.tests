@@ -66,6 +66,21 @@ test "a choice that races with applying a plan is either refused or stops it" {
   })
 }
 
+test "a blank version stops each write that takes one" {
+  with_server(() => {
+    pat = add_member("pat", :publisher)
+    plan = prepare(pat, [stage(pat, `{}`)])
+    blank = each("?version=", "?version")
+    for id in [stage(pat, `{}`), add_live(pat, `{}`).0] {
+      expect pat.patch("{path_of(id)}{blank}", `{"fields":{"a":1}}`).status() == 400
+      expect pat.delete("{path_of(id)}{blank}").status() == 400
+    }
+
+    expect pat.post("{plan}/resolve{blank}", `{"resolutions":[]}`).status() == 400
+    expect pat.post("{plan}/apply{blank}", "").status() == 400
+  })
+}
+
 test "a publisher who is demoted changes production no more, even with a request under way" {
   with_server(() => {
     (admin, pat) = (signed_in("admin"), add_member("pat", :publisher))
