@@ -69,7 +69,9 @@ production, and an **admin** can also manage members.
   that the record was taken down in production, and choosing `staging` brings it back.
 - **Lists** of records and plans take `?limit=` (up to 200) and `?from=`, the last reply's `next`.
 - **`?version=N`** on an edit, a deletion of a record, `resolve` or `apply` refuses the write if the
-  record or the plan has another version by then. An `Idempotency-Key` header makes a retry safe.
+  record or the plan has another version by then. A blank one gets 400.
+- **An `Idempotency-Key` header** makes a retry safe. It gets the first reply, or 409 `already_done`
+  if that was large or the request had a password.
 - **A refusal** is `{error, message}`. These 409s also name the `records` in the way: `stale`,
   `unresolved`, `broken_link`, `linked_to`, `superseded`, `edited_since`, `no_such_record` and
   `no_such_conflict`.

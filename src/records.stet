@@ -28,7 +28,8 @@ pub type PageSize = Int where 1 <= it <= 200
 pub data Paging is http.Query { from: Text = "", limit: PageSize = 50 }
 
 // With `?version=N`, a write is refused unless that's still the version of what it changes.
-pub data Expected is http.Query { version: Int? }
+pub data Expected { version: Int? }
+pub Expected is http.Query { null_is_none = false }  // so that a blank doesn't skip the check
 
 pub fn Expected.check(self, current: Int) {
   if @version is some(seen) and seen != current {
