@@ -15,6 +15,12 @@
   back has a conflict.
 - **Are deletions promoted?** Taken as no. Removing a field is promoted, but only a publisher
   removes a live record, in production.
+- **How long are plans kept?** Taken as for good, unless one is discarded before it's applied. Each
+  holds a copy of its records in memory, even the unchanged ones, and editors have no quota. Once
+  memory is full, writes that add data get 507, and so may a reversal. Expiring old plans would
+  prevent that, but they could then not be reversed.
+- **Does a staging id that's spelled another way count as one?** Taken as no. Text that has one in
+  capitals, or escaped as in `stg%5F…`, is accepted and goes live as it is.
 - **How many sites and environments?** One site for each server, with one staging and one production.
 
 ## Rules that must always hold
@@ -43,6 +49,8 @@
 - A staging record can't be deleted while it's live.
 - A record that was taken down comes back only through a plan, with the same id and with its
   emergency edits. Each plan that needs it asks again.
+- If such an edit links to a record that has since gone from both environments, the plan is refused
+  as `broken_link`. Change that field in staging, and choose staging's value.
 - An edit that changes nothing leaves the version alone, and spoils no plan.
 
 **Plans**
@@ -60,7 +68,6 @@
 - A reversal leaves a record that has been taken down as down, with any edits made since the plan.
 - A reversal is refused if it would break a link: as `linked_to` if it would remove the link's
   target, and as `broken_link` if the target is already down.
-- A plan is kept until it's discarded, and for good once it's applied.
 
 **Members and limits**
 - Only an admin adds members, and an admin can't change or remove another admin. Removing a member

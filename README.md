@@ -67,7 +67,8 @@ production, and an **admin** can also manage members.
   side would need is shown as `create` or `restore`. Each field that differs has its `baseline` (its
   value at the last promotion), `staging` and `production` values. A conflict with no `field` means
   that the record was taken down in production, and choosing `staging` brings it back.
-- **Lists** of records and plans take `?limit=` (up to 200) and `?from=`, the last reply's `next`.
+- **Lists** of records and plans take `?limit=` (up to 200) and `?from=`, the last reply's `next`. A
+  page of large records may have fewer, so go on until there's no `next`.
 - **`?version=N`** on an edit, a deletion of a record, `resolve` or `apply` refuses the write if the
   record or the plan has another version by then. A blank one gets 400.
 - **An `Idempotency-Key` header** makes a retry safe. It gets the first reply, or 409 `already_done`
@@ -133,6 +134,6 @@ whole or not at all.
 - src/main.tests races publishers against each other, crashes the server and fails its disk while it
   applies and reverses a plan, and tries each route as each role.
 - test/largest.py runs the largest plans through the built server. Each request took under a second
-  when it was last measured.
+  when it was last measured. It also checks that a link's cost doesn't grow with its target's size.
 
 The store and sign-in come from Stet's server library, and are trusted, by the proofs too.
