@@ -1,78 +1,8 @@
 #!/usr/bin/env python3
 """Runs the largest plans that the limits allow through the built server, and kills it midway."""
-import http.client
-import json
-import os
-import subprocess
-import time
-from concurrent.futures import ThreadPoolExecutor
+from harness import Server
 
-PASSWORD = "a long password"
 MAX_RECORDS, MAX_PLAN_SIZE, OVERHEAD = 5_000, 20_000_000, 100
-
-
-class Server:
-    def __init__(self, folder):
-        self.env = dict(os.environ, DATA=folder, ADMIN_NAME="admin", ADMIN_PASSWORD=PASSWORD)
-        self.headers = {"content-type": "application/json"}
-
-    def __enter__(self):
-        self.start()
-        token = self.call("POST", "/login", {"name": "admin", "password": PASSWORD})["token"]
-        self.headers["authorization"] = f"Bearer {token}"
-        return self
-
-    def __exit__(self, *_):
-        self.kill()
-
-    def start(self):
-        self.process = subprocess.Popen([os.environ["PROGRAM"]], env=self.env, stdout=subprocess.PIPE)
-        assert self.process.stdout.readline(), "the server didn't start"
-
-    def kill(self):
-        self.process.kill()
-        self.process.wait()
-
-    def call(self, method, path, body=None, status=200):
-        connection = http.client.HTTPConnection("127.0.0.1", int(os.environ["PORT"]), timeout=60)
-        connection.request(method, path, None if body is None else json.dumps(body), self.headers)
-        reply = connection.getresponse()
-        text = reply.read()
-        connection.close()
-        assert reply.status == status, f"{method} {path}: {reply.status} {text[:300]}"
-        return json.loads(text) if text else None
-
-    def timed(self, method, path, body=None, status=200):
-        began = time.monotonic()
-        reply = self.call(method, path, body, status)
-        print(f"  {method} {path}: {time.monotonic() - began:.2f} s", flush=True)
-        return reply
-
-    def cpu_seconds(self):
-        with open(f"/proc/{self.process.pid}/stat") as stat:
-            user, system = stat.read().rpartition(")")[2].split()[11:13]
-        return (int(user) + int(system)) / os.sysconf("SC_CLK_TCK")
-
-    def stage(self, count):
-        new = {"kind": "page", "fields": {}}
-        return in_parallel(lambda _: self.call("POST", "/staging/records", new, 201), range(count))
-
-    def patch(self, environment, edits):
-        path = f"/{environment}/records/"
-        in_parallel(lambda id: self.call("PATCH", path + id, {"fields": edits[id]}), edits)
-
-    def production(self):
-        records, cursor = {}, ""
-        while cursor is not None:
-            page = self.call("GET", f"/production/records?limit=200&from={cursor}")
-            records.update((record["id"], record["fields"]) for record in page["records"])
-            cursor = page.get("next")
-        return records
-
-
-def in_parallel(work, items):
-    with ThreadPoolExecutor(8) as pool:
-        return list(pool.map(work, items))
 
 
 def circle(server, count, fields_for):
