@@ -10,8 +10,8 @@ PASSWORD = "a long password"
 
 
 class Server:
-    def __init__(self, folder):
-        self.env = dict(os.environ, DATA=folder, ADMIN_NAME="admin", ADMIN_PASSWORD=PASSWORD)
+    def __init__(self, folder, **settings):
+        self.env = dict(os.environ, DATA=folder, ADMIN_NAME="admin", ADMIN_PASSWORD=PASSWORD, **settings)
         self.headers = {"content-type": "application/json"}
 
     def __enter__(self):
@@ -51,13 +51,26 @@ class Server:
             user, system = stat.read().rpartition(")")[2].split()[11:13]
         return (int(user) + int(system)) / os.sysconf("SC_CLK_TCK")
 
-    def stage(self, count):
-        new = {"kind": "page", "fields": {}}
+    def stage(self, count, **fields):
+        new = {"kind": "page", "fields": fields}
         return in_parallel(lambda _: self.call("POST", "/staging/records", new, 201), range(count))
 
     def patch(self, environment, edits):
         path = f"/{environment}/records/"
         in_parallel(lambda id: self.call("PATCH", path + id, {"fields": edits[id]}), edits)
+
+    def prepare(self, pages):
+        """Returns the new plan's path."""
+        plan = self.call("POST", "/plans", {"records": [page["id"] for page in pages]}, 201)
+        return f"/plans/{plan['id']}"
+
+    def promote(self, pages):
+        path = self.prepare(pages)
+        self.call("POST", f"{path}/apply")
+        return path
+
+    def live_fields(self, live_id):
+        return self.call("GET", f"/production/records/{live_id}")["fields"]
 
     def production(self):
         records, cursor = {}, ""
