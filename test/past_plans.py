@@ -1,8 +1,11 @@
 #!/usr/bin/env python3
 """Gives the built server far more plans than would fit in its memory."""
+import random
 from collections import Counter
 
 from harness import Server
+
+SMALL_MEMORY = 96 << 20
 
 
 def nightly(server):
@@ -40,5 +43,46 @@ def nightly(server):
     assert [server.live_fields(id)["price"] for id in [first, second]] == [0, 5]
 
 
-with Server("nightly", STET_MEMORY="256M") as running:
-    nightly(running)
+def any_fate(server):
+    """Plans that are left in any one state hold more than all of memory, and none is lost."""
+    rng = random.Random(1)
+    pages = server.stage(40)
+    server.promote(pages)
+
+    def rewrite(environment, key, chosen):
+        """Gives each page a body like no other, so that plans can't share it."""
+        bodies = [rng.randbytes(rng.randint(1, 200_000)).hex() for _ in chosen]
+        server.patch(environment, {page[key]: {"body": body} for page, body in zip(chosen, bodies)})
+        return sum(map(len, bodies))
+
+    shown = {}
+    for fate in ["prepared", "resolved", "applied", "reversed"]:
+        held = 0
+        while held < SMALL_MEMORY:
+            chosen = rng.sample(pages, rng.randint(1, 6))
+            held += rewrite("staging", "id", chosen)
+            if fate != "prepared":
+                held += rewrite("production", "live_id", chosen)
+            path = server.prepare(chosen)
+            if fate != "prepared":
+                choices = [{"record": page["live_id"], "field": "body", "choice": "staging"} for page in chosen]
+                server.call("POST", f"{path}/resolve", {"resolutions": choices})
+            if fate in ["applied", "reversed"]:
+                server.call("POST", f"{path}/apply")
+            if fate == "reversed":
+                server.call("POST", f"{path}/reverse")
+            shown[path] = hash_of_records(server, path)
+
+    server.kill()
+    server.start()
+    assert {path: hash_of_records(server, path) for path in shown} == shown
+
+
+def hash_of_records(server, plan_path):
+    return hash(str(server.call("GET", plan_path)["records"]))
+
+
+for case, memory in [(nightly, 256 << 20), (any_fate, SMALL_MEMORY)]:
+    print(case.__name__, flush=True)
+    with Server(case.__name__, STET_MEMORY=f"{memory >> 20}M") as running:
+        case(running)
