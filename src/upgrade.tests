@@ -1,0 +1,75 @@
+// Starts the server on data that was saved when plans were kept in memory (saved/0003).
+//
+// One page was promoted with a price of 100, and then of 200. Its price was then set to 250 in
+// production and 300 in staging. Two more plans for it are waiting, and staging has been chosen in
+// the first of them. A fifth plan made another page, and was reversed.
+import json
+import server/scenarios { kill, start }
+import ./helpers { apply, choose, expect_refusal, fields_of, signed_in, undo }
+import ./main
+
+with scenarios
+
+const old_files: [(Str, [u8])] = embed "../test/old_data/data/"
+
+// The reply that the old program gave for each plan, one to a line.
+const old_replies: [u8] = embed "../test/old_data/plans.jsonl"
+
+// The scene starts the server itself. That adds a new admin, since a scene can't check the old
+// one's real password hash.
+fn with_old_data(scene: fn()) {
+  settings: [Str] = ["ADMIN_NAME=ann", "ADMIN_PASSWORD=ann password"]
+  scenarios.run(main.main, autostart: false, settings: settings, () => {
+    for (name, contents) in old_files { scenarios.write_file("data/{name}", contents) }
+    scene()
+  })
+}
+
+fn old_reply(at: Int) -> Text { old_replies.utf8_lossy().lines()[at] }
+fn old_plan(at: Int) -> Text { "/plans/{json.parse(old_reply(at)).at("id").text()}" }
+
+test "old plans read as they did, whatever fails while they're moved" {
+  with_old_data(() => {
+    simulate(() => start([]))
+    start([])  // A start that fails to save the new admin goes on without one.
+
+    admin = signed_in("ann")
+    for at in 0..5 { expect admin.get(old_plan(at)).body == old_reply(at) }
+  })
+}
+
+test "an old plan keeps its choices, and is applied and reversed as it would have been" {
+  with_old_data(() => {
+    start([])
+    if each(false, true) {
+      kill()
+      start([])
+    }
+
+    admin = signed_in("ann")
+    third = admin.get(old_plan(2))
+    page = third.text_at("records.0.live_id")
+    expect third.int_at("conflicts.size") == 0
+    expect apply(admin, old_plan(2)).status() == 200 and fields_of(admin, page) == `{"price":300}`
+    expect undo(admin, old_plan(2)).status() == 200 and fields_of(admin, page) == `{"price":250}`
+    expect_refusal(undo(admin, old_plan(1)), "edited_since", [page])
+
+    helpers.set(admin, page, `{"price":200}`)
+    expect undo(admin, old_plan(1)).status() == 200 and fields_of(admin, page) == `{"price":100}`
+  })
+}
+
+test "an old plan can be resolved or discarded" {
+  with_old_data(() => {
+    start([])
+    admin = signed_in("ann")
+    page = admin.get(old_plan(3)).text_at("conflicts.0.record")
+    expect admin.delete(old_plan(2)).status() == 204
+    expect choose(admin, old_plan(3), page, "price", "production").status() == 200
+
+    kill()
+    start([])
+    expect admin.get(old_plan(2)).status() == 404
+    expect apply(admin, old_plan(3)).status() == 200 and fields_of(admin, page) == `{"price":250}`
+  })
+}

@@ -1,0 +1,1 @@
+Θ”γϊhΤiφΡ<νS©uΚN1TΈoMa[ΟPρώςχΞΪ"
