@@ -119,6 +119,22 @@ test "whatever fails, a plan is applied and reversed whole or not at all" {
   })
 }
 
+test "whatever fails, a plan is prepared and discarded along with all of its records" {
+  with_server(() => {
+    pat = add_member("pat", :publisher)
+    (first, _) = stage_circle(pat)
+    older = prepare(pat, [first])
+    (made, discarded) = simulate(() => (plan_for(pat, [first]), pat.delete(older)))
+
+    listed = pat.get("/plans")
+    paths =
+      List.filled_by(listed.int_at("plans.size"), at => "/plans/{listed.text_at("plans.{at}.id")}")
+    for path in paths { expect pat.get(path).int_at("records.size") == 2 }
+    if made.end is :status(201) { expect paths.has("/plans/{made.text_at("id")}") }
+    if discarded.end is :status(204) { expect not paths.has(older) }
+  })
+}
+
 // The next two tests find each route by themselves. This leaves plans in each state for them.
 fn set_up_team(name: Str) -> Customer {
   (ed, pat) = (add_member("{name}-ed", :editor), add_member("{name}-pat", :publisher))

@@ -51,7 +51,10 @@ pub type State {
   pub staging: store.Table<StagingId, Staged, store.InMemory, StagedIndexes> = store.Table(),
   pub production: store.Table<LiveId, Live, store.InMemory, LiveIndexes> = store.Table(),
   pub plans: store.Table<Text, Plan> = store.Table(),
-  pub steps: store.Table<(Text, LiveId), Step> = store.Table(),  // by plan and record
+
+  // By plan and record. Each step has copies of its record and is kept for good, so these would
+  // outgrow any memory.
+  pub steps: store.Table<(Text, LiveId), Step, store.OnDisk> = store.Table(),
 }
 
 pub State is store.Tables

@@ -16,6 +16,7 @@ def circle(server, count, fields_for):
     server.patch("staging", site("id"))
     plan = server.timed("POST", "/plans", {"records": [pages[0]["id"]]}, 201)
     assert len(plan["records"]) == count
+    server.timed("DELETE", server.prepare(pages[:1]), status=204)
 
     extra = server.call("POST", "/staging/records", {"kind": "page", "fields": {"a": "x" * 499_000}}, 201)
     server.call("POST", "/plans", {"records": [pages[0]["id"], extra["id"]]}, 413)
