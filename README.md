@@ -2,7 +2,7 @@
 
 An HTTP service that promotes selected pages, forms and menus from a site's staging copy to
 production. It brings along the missing records that they link to, and preserves the emergency edits
-that were made in production. NOTES.md has the open questions and the finer rules.
+that were made in production. NOTES.md has the finer rules.
 
 ## Running it
 
@@ -35,6 +35,27 @@ api GET /production/records/$live    # The title is "Welcome", and the phone is 
 api POST /plans/$plan/reverse
 api GET /production/records/$live    # The title is "Hello" again.
 ```
+
+## Memory and disk
+
+Plans are kept for good, so each one adds to both of these:
+- **Memory: about 400 bytes,** whatever its size. That's 40 MB for 100,000 plans.
+- **Disk: up to three times the size of the records that it lists,** even the unchanged ones, since
+  it holds each as it was in staging, in production and at the last promotion. That's about 10 MB
+  for all of a 3 MB site, or 3.5 GB for a year of nights, and about 20 MB for the largest plan. Over
+  400 such plans of mostly unchanged pages, the files settled at a third of that.
+
+Leave 1 GB of disk besides, for the store's journal and its reserve of up to 350 MB. Once the disk
+is full, writes that add data get 507.
+
+Staging and production are kept in memory, whose limit is `STET_MEMORY`. A request also needs room
+for the plan that it's working on. `256M` is ample for a 3 MB site. Use `512M` or more if your plans
+come near the limit on size: with 256 MB, such a plan can run out of memory if it has very many
+fields, or if it follows others within seconds, while the store is still writing those out.
+
+**If your data is from a release that kept plans in memory,** the first start moves them to disk.
+Give that start as much memory as the old release needed. Copy the stopped server's `DATA` first,
+since the old release can't open it afterward.
 
 ## The API
 
@@ -124,7 +145,8 @@ records that it names. A proof says nothing about a call that panics, which save
   compared it as it is now is applied, or as its latest plan is reversed.
 
 Text, labels and names are checked for pasted staging ids as they come in. Finding those is only
-tested, against a plain scan.
+tested, against a plain scan. An id counts only as it's issued: one in capitals, or escaped as in
+`stg%5F…`, is accepted and goes live as it is.
 
 **Only tested:** all the rest, including editing records, sizes, paging, and that a plan is applied
 whole or not at all.
@@ -132,8 +154,12 @@ whole or not at all.
   of value, deletions, records made in production and a separate choice for each conflict. It
   compares both environments, what a plan shows, and each refusal's code and records.
 - src/main.tests races publishers against each other, crashes the server and fails its disk while it
-  applies and reverses a plan, and tries each route as each role.
-- test/largest.py runs the largest plans through the built server. Each request took under a second
-  when it was last measured. It also checks that a link's cost doesn't grow with its target's size.
+  prepares, discards, applies and reverses a plan, and tries each route as each role.
+- src/upgrade.tests starts on data from a release that kept plans in memory, with crashes and disk
+  faults, and compares each plan with that release's reply. It also goes on working with them.
+- test/past_plans.py gives the built server more plans, in each state, than its memory could hold.
+- test/largest.py runs the largest plans through the built server. Each request took about a second
+  at most when it was last measured. It also checks that a link's cost doesn't grow with its
+  target's size.
 
 The store and sign-in come from Stet's server library, and are trusted, by the proofs too.
