@@ -20,6 +20,12 @@ None.
    emergency edit.
 9. An old plan reads and reverses just as it would have in the release that saved it, also after a
    restart.
+10. Copying back never changes what visitors see.
+11. Copying back loses no unpromoted change in staging, unless a publisher chose `production` for
+    that field, at those versions.
+12. An emergency edit is protected by rules 1 and 5 until a publisher settles it, which makes
+    production's value the field's baseline. Rule 5 protects it afterward too.
+13. A copy-back is carried out whole or not at all, even if the server crashes or its disk fails.
 
 ## Other rules
 
@@ -31,8 +37,8 @@ None.
 - Text, a label or a field's name that has a staging id in it is refused, in both environments,
   since only links are translated. An id counts only as it's issued, and not in capitals or escaped.
 - A staging record's live id is reserved when it's made, and never changes.
-- A record that's made in production gets a copy in staging at once. Later emergency edits aren't
-  copied to staging.
+- A record that's made in production gets a copy in staging at once. Later emergency edits reach
+  staging only when a publisher copies them back.
 - A staging record can't be deleted while it's live.
 - Deletions aren't promoted. Removing a field is, but only a publisher removes a live record, in
   production.
@@ -50,7 +56,7 @@ None.
 - A linked record that's already live isn't promoted unless it's selected, even if staging's differs.
 - A record that was gathered only for a link which loses its conflict is skipped.
 - After a conflict is resolved for production, the field counts as changed only in production, until
-  staging changes it again.
+  staging changes it again or it's settled.
 - A record that was changed and changed back still makes a plan stale, and so does one that's skipped.
 - Choices can be changed until the plan is applied. A plan that would leave a link broken, as by
   keeping a needed record down, is refused when it's applied.
@@ -60,10 +66,27 @@ None.
 - A reversal keeps later edits to other fields. If it would overwrite or remove an edit, all of it
   is refused.
 - A field that was put back to its old value by hand doesn't stop a reversal, and outlasts it. It's
-  still an emergency edit, so later plans keep it, and ask if staging changes the field again.
+  still an emergency edit until it's settled, so later plans keep it, and ask if staging changes the
+  field again.
 - A reversal leaves a record that has been taken down as down, with any edits made since the plan.
 - A reversal is refused if it would break a link: as `linked_to` if it would remove the link's
   target, and as `broken_link` if the target is already down.
+
+**Differences and copying back**
+- The differences list each staging record that isn't live, or has a field whose baseline, staging
+  and production values aren't all equal. Unlike a plan, they show a field that both sides removed.
+- A record that's down is compared by the fields that it would come back with. One whose creation
+  was reversed is `new` again.
+- Copying back settles each field that production changed, except a conflict with no choice. Staging
+  gets production's value unless `staging` was chosen. Of two choices for a field, the later counts.
+- Only the live records that are named change, and not those that they link to. The live version
+  rises by one if a field is settled, and the staging version if a field changes there.
+- A copy-back is refused with 400 for no record or one twice, and then as `no_such_record`, `stale`,
+  `too_large` for a plan's limits, `no_such_conflict`, and `too_large` for a staging record's size.
+- Copying back supersedes no plan. A settled value that a reversal doesn't change stays settled, even
+  in a record that's down.
+- Only copying back settles a field. If a plan found the same change on both sides, reversing it
+  makes production's an emergency edit again.
 
 **Members and limits**
 - Only an admin adds members, and an admin can't change or remove another admin. Removing a member
@@ -72,4 +95,5 @@ None.
   of a list. An edit can't take it over 500,000. A field's name has up to 100 bytes, and a request's
   body up to 1 MiB.
 - A plan has at most 5,000 records. Their sizes in staging, in production and at the last promotion
-  may add up to 20,000,000.
+  may add up to 20,000,000. The same goes for the records that a copy-back names, as they are before
+  it.
