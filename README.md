@@ -77,6 +77,7 @@ production, and an **admin** can also manage members.
 | `GET`, `DELETE /plans/:id` | editor | Only its maker or a publisher may discard a plan |
 | `POST /plans/:id/resolve` | publisher | `{resolutions: [{record, field, choice}]}`, where `choice` is `staging` or `production` |
 | `POST /plans/:id/apply`, `POST /plans/:id/reverse` | publisher | No body |
+| `GET /differences` | editor | Lists what differs. `?side=` is `staging` or `production` |
 | `GET /healthz` | anyone | Says whether the server is ready |
 
 - **A field** is text, a whole number, a boolean, a link such as `{"link": ID, "label": "Home"}`
@@ -88,8 +89,13 @@ production, and an **admin** can also manage members.
   side would need is shown as `create` or `restore`. Each field that differs has its `baseline` (its
   value at the last promotion), `staging` and `production` values. A conflict with no `field` means
   that the record was taken down in production, and choosing `staging` brings it back.
-- **Lists** of records and plans take `?limit=` (up to 200) and `?from=`, the last reply's `next`. A
-  page of large records may have fewer, so go on until there's no `next`.
+- **The differences** are the staging `records` that aren't live, or have fields that differ. Each has
+  its `staging_id`, `live_id`, `kind`, `status` (`new`, `live` or `taken_down`), `staging_version`,
+  `live_version` if it's live, and those `fields`, sorted by name and shown as in a plan.
+  `?side=staging` keeps the records that are new, or have a `staging_only` or `conflict` field.
+  `?side=production` keeps those that are taken down, or have a field that isn't `staging_only`.
+- **Lists** of records, plans and differences take `?limit=` (up to 200) and `?from=`, the last
+  reply's `next`. A page of large records may have fewer, so go on until there's no `next`.
 - **`?version=N`** on an edit, a deletion of a record, `resolve` or `apply` refuses the write if the
   record or the plan has another version by then. A blank one gets 400.
 - **An `Idempotency-Key` header** makes a retry safe. It gets the first reply, or 409 `already_done`

@@ -77,6 +77,15 @@ pub fn column(plan: Reply, name: Str) -> List<Text> {
   List.filled_by(plan.int_at("records.size"), at => plan.text_at("records.{at}.{name}"))
 }
 
+// Describes the fields of each record in a plan or the differences, as "a conflict, b
+// staging_only".
+pub fn changes(reply: Reply) -> List<Text> {
+  json.parse(reply.body).at("records").items().map(record => {
+    fields = record.at("fields").items()
+    fields.map(shown => "{shown.at("name").text()} {shown.at("change").text()}").join(", ")
+  })
+}
+
 // Prepares a plan, and returns its path.
 pub fn prepare(client: TestClient, ids: [Text]) -> Text {
   "/plans/{plan_for(client, ids).text_at("id")}"

@@ -10,6 +10,7 @@ import server/members
 import server/saved_state
 import server/saved_state_disk
 import ./accounts
+import ./differences
 import ./plans
 import ./production
 import ./refusal
@@ -22,6 +23,7 @@ fn add_routes(edit router: http.Router<Text>) {
   staging.add_routes(edit router)
   production.add_routes(edit router)
   plans.add_routes(edit router)
+  differences.add_routes(edit router)
   router.health("/healthz", () => true)
 }
 

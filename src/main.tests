@@ -154,6 +154,7 @@ fn set_up_team(name: Str) -> Customer {
   _ = pat.delete("{path_of(add_live(pat, `{}`).0)}?version=1")
   _ = pat.patch("{path_of(add_live(pat, `{"a":1}`).0)}?version=1", `{"fields":{"a":1}}`)
   _ = stage(ed, `{}`)
+  _ = ed.get("/differences?side=staging")
   _ = spare.post("/logout", "")
 
   Customer {

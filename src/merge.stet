@@ -40,6 +40,12 @@ pub fn Comparison.names(self) -> List<FieldName> {
   @staged.keys() + @live.keys().filter(name => not @staged.has(name))
 }
 
+// Returns the fields whose three values aren't all equal, sorted by name.
+pub fn Comparison.differing(self) -> List<FieldName> {
+  removed = @baseline.keys().filter(name => not @staged.has(name) and not @live.has(name))
+  (@names().filter(name => @change(name) is not :unchanged) + removed).sorted()
+}
+
 pub fn Comparison.conflicts(self) -> List<FieldName> {
   claim every name: FieldName { result.has(name) == (@change(name) is :conflict) }
 

@@ -3,7 +3,7 @@ import error
 import format
 import json { Json }
 import ./content { FieldName, Kind, LiveId, StagingId, Value }
-import ./merge { Change, Side }
+import ./merge { Change, Comparison, Side }
 import ./plan { Conflict, Plan, Stamp, Step, Steps }
 import ./promotion
 import ./state { State }
@@ -146,13 +146,17 @@ fn step_view(live_id: LiveId, step: Step, is_written: Bool) -> StepView {
     selected: step.is_selected,
     action: action_of(step, is_written),
     takedown_choice: step.takedown_choice,
-    fields: changed.map(name => FieldView {
-      name,
-      change: comparison.change(name),
-      baseline: step.before.baseline.get(name),
-      staging: step.staged.get(name),
-      production: step.before.fields.get(name),
-      choice: step.choices.get(name),
-    }),
+    fields: changed.map(name => field_view(comparison, name, step.choices.get(name))),
+  }
+}
+
+pub fn field_view(comparison: Comparison, name: FieldName, choice: Side?) -> FieldView {
+  FieldView {
+    name,
+    change: comparison.change(name),
+    baseline: comparison.baseline.get(name),
+    staging: comparison.staged.get(name),
+    production: comparison.live.get(name),
+    choice,
   }
 }
