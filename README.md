@@ -78,6 +78,7 @@ production, and an **admin** can also manage members.
 | `POST /plans/:id/resolve` | publisher | `{resolutions: [{record, field, choice}]}`, where `choice` is `staging` or `production` |
 | `POST /plans/:id/apply`, `POST /plans/:id/reverse` | publisher | No body |
 | `GET /differences` | editor | Lists what differs. `?side=` is `staging` or `production` |
+| `POST /copy-back` | publisher | `{records: [{live_id, live_version, staging_version}], resolutions}`. The last is optional, and is as for a plan |
 | `GET /healthz` | anyone | Says whether the server is ready |
 
 - **A field** is text, a whole number, a boolean, a link such as `{"link": ID, "label": "Home"}`
@@ -87,13 +88,18 @@ production, and an **admin** can also manage members.
   record has an `action` (`create`, `update`, `restore`, `unchanged` or `skip`). While a conflict is
   open, a live record's action assumes that production wins it, and a missing record that either
   side would need is shown as `create` or `restore`. Each field that differs has its `baseline` (its
-  value at the last promotion), `staging` and `production` values. A conflict with no `field` means
-  that the record was taken down in production, and choosing `staging` brings it back.
+  value when last promoted or settled), `staging` and `production` values. A conflict with no `field`
+  means that the record was taken down in production, and choosing `staging` brings it back.
 - **The differences** are the staging `records` that aren't live, or have fields that differ. Each has
   its `staging_id`, `live_id`, `kind`, `status` (`new`, `live` or `taken_down`), `staging_version`,
   `live_version` if it's live, and those `fields`, sorted by name and shown as in a plan.
   `?side=staging` keeps the records that are new, or have a `staging_only` or `conflict` field.
   `?side=production` keeps those that are taken down, or have a field that isn't `staging_only`.
+- **Copying back** gives staging the emergency edits to the records that are named, and *settles*
+  them: production's value becomes the baseline, so a later change in staging is promoted without a
+  conflict. Changes made only in staging stay. A conflict is settled only with a choice, and staging
+  keeps its value if that's `staging`. The reply lists the fields `settled` and the `conflicts` left,
+  each as `{record, field}`. A plan's limits apply, and so does a staging record's, with 413.
 - **Lists** of records, plans and differences take `?limit=` (up to 200) and `?from=`, the last
   reply's `next`. A page of large records may have fewer, so go on until there's no `next`.
 - **`?version=N`** on an edit, a deletion of a record, `resolve` or `apply` refuses the write if the

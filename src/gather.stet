@@ -150,7 +150,7 @@ fn add_new(ids: [StagingId], edit found: Set<StagingId>, edit waiting: List<Stag
   }
 }
 
-fn step_for(state: State, id: StagingId, is_selected: Bool) -> (LiveId, Step) {
+pub fn step_for(state: State, id: StagingId, is_selected: Bool) -> (LiveId, Step) {
   claim is_snapshot(state, result.0, result.1) and state.are_counterparts(id, result.0)
   claim result.1.staging_id == id and result.1.is_selected == is_selected
 
@@ -163,7 +163,7 @@ fn step_for(state: State, id: StagingId, is_selected: Bool) -> (LiveId, Step) {
   )
 }
 
-fn check_limits(step_count: Int, size: Int) {
+pub fn check_limits(step_count: Int, size: Int) {
   claim succeeds == (step_count <= 5_000 and size <= 20_000_000)
 
   if step_count > max_steps or size > max_plan_size {

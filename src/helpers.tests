@@ -100,11 +100,42 @@ pub fn promote(publisher: TestClient, ids: [Text]) -> Text {
   plan
 }
 
-// With no field, this resolves the record's having been taken down.
-pub fn choose(client: TestClient, plan: Str, record: Str, name: Str?, side: Str) -> Reply {
+// Stages and promotes a page, and returns its live id and its staging id.
+pub fn promoted_page(publisher: TestClient, fields: Str) -> (Text, Text) {
+  staged = stage(publisher, fields)
+  _ = promote(publisher, [staged])
+  (live_id(publisher, staged), staged)
+}
+
+// Returns a resolution's JSON. With no field, it resolves the record's having been taken down.
+pub fn choice(record: Str, name: Str?, side: Str) -> Text {
   var resolution = json.object().put("record", record).put("choice", side)
   if name is some(named) { resolution = resolution.put("field", named) }
-  client.post("{plan}/resolve", field("resolutions", "[{resolution.finish()}]"))
+  resolution.finish()
+}
+
+pub fn choose(client: TestClient, plan: Str, record: Str, name: Str?, side: Str) -> Reply {
+  client.post("{plan}/resolve", field("resolutions", "[{choice(record, name, side)}]"))
 }
 
 pub fn undo(client: TestClient, plan: Str) -> Reply { client.post("{plan}/reverse", "") }
+
+pub fn version_of(client: TestClient, id: Str) -> Int { client.get(path_of(id)).int_at("version") }
+
+// Returns the JSON that names a live record, at its current versions, for copying back.
+pub fn seen_now(client: TestClient, id: Str) -> Text {
+  json.object()
+    .put("live_id", id)
+    .put("live_version", version_of(client, id))
+    .put("staging_version", client.get("/staging/copies/{id}").int_at("version"))
+    .finish()
+}
+
+pub fn copy_back_at(client: TestClient, seen: [Text], choices: List<Text> = []) -> Reply {
+  resolutions = if choices.is_empty() { "" } else { ",\"resolutions\":[{choices.join(",")}]" }
+  client.post("/copy-back", "\{\"records\":[{seen.join(",")}]{resolutions}}")
+}
+
+pub fn copy_back_now(client: TestClient, ids: [Text], choices: List<Text> = []) -> Reply {
+  copy_back_at(client, ids.map(id => seen_now(client, id)), choices)
+}

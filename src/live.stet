@@ -1,12 +1,13 @@
 // What production knows about one record.
-import ./content { Fields, Kind, LiveId }
+import ./content { FieldName, Fields, Kind, LiveId }
 
 // Only a `published` record can be read or linked to. One that's `taken_down` keeps its fields, so
 // that bringing it back doesn't lose its emergency edits.
 pub type Status = unpublished | published | taken_down
 
 // `baseline` is what staging held at the last promotion, and not what went live then. So an
-// emergency edit still differs from it afterward, and is recognized again by the next plan.
+// emergency edit still differs from it afterward, and is recognized again by the next plan, until
+// a publisher settles it by copying it back.
 //
 // The row is never removed, so a version is never used twice.
 pub data Live {
@@ -15,7 +16,8 @@ pub data Live {
   status: Status,
   fields: Fields<LiveId>,
   baseline: Fields<LiveId>,
-  promoted_by: Text? = none,  // The latest plan that wrote it, and hasn't been reversed.
+  promoted_by: Text? = none,        // The latest plan that wrote it, and hasn't been reversed.
+  settled: Set<FieldName> = Set(),  // The fields whose baselines were set by copying back.
 }
 
 // Stands for a record that has no row yet. Against an empty baseline, all of its fields are new.

@@ -10,6 +10,7 @@ import server/members
 import server/saved_state
 import server/saved_state_disk
 import ./accounts
+import ./copy_back
 import ./differences
 import ./plans
 import ./production
@@ -24,6 +25,7 @@ fn add_routes(edit router: http.Router<Text>) {
   production.add_routes(edit router)
   plans.add_routes(edit router)
   differences.add_routes(edit router)
+  copy_back.add_routes(edit router)
   router.health("/healthz", () => true)
 }
 

@@ -155,6 +155,10 @@ fn set_up_team(name: Str) -> Customer {
   _ = pat.patch("{path_of(add_live(pat, `{"a":1}`).0)}?version=1", `{"fields":{"a":1}}`)
   _ = stage(ed, `{}`)
   _ = ed.get("/differences?side=staging")
+  (edited, its_copy) = add_live(pat, `{}`)
+  set(pat, edited, `{"a":1}`)
+  set(ed, its_copy, `{"a":2}`)
+  _ = helpers.copy_back_now(pat, [edited], [helpers.choice(edited, "a", "production")])
   _ = spare.post("/logout", "")
 
   Customer {
@@ -162,6 +166,7 @@ fn set_up_team(name: Str) -> Customer {
     refused: [
       (ed, "POST PATCH DELETE /production/*"),
       (ed, "POST /plans/:id/*"),
+      (ed, "POST /copy-back"),
       (ed, "/members/*"),
       (pat, "/members/*"),
       (spare, "/* except /login /healthz"),

@@ -1,5 +1,6 @@
-// Compares each field in staging and in production with its baseline, which is its value at the
-// last promotion. A field that's missing is none, so adding or removing one is a change too.
+// Compares each field in staging and in production with its baseline, which is its value when it
+// was last promoted or settled. A field that's missing is none, so adding or removing one is a
+// change too.
 import json { Json }
 import ./content { FieldName, Fields, LiveId, Value }
 
@@ -75,12 +76,30 @@ pub fn Comparison.merged(self, choices: Choices) -> Fields<LiveId> {
   mixed(@live, @staged, name => @takes_staged(name, choices))
 }
 
+// Copying back makes production's value this field's baseline.
+pub fn Comparison.settles(self, name: FieldName, choices: Choices) -> Bool {
+  match @change(name) {
+    :production_only | :same_in_both => true
+    :conflict => choices.has(name)
+    :unchanged | :staging_only => false
+  }
+}
+
+// Copying back gives staging production's value for this field.
+pub fn Comparison.copies_back(self, name: FieldName, choices: Choices) -> Bool {
+  match @change(name) {
+    :production_only => true
+    :conflict => choices.get(name) == :production
+    :unchanged | :staging_only | :same_in_both => false
+  }
+}
+
 // Returns `kept`, with some fields as they are in `other`, which may lack them.
-pub fn mixed(
-  kept: Fields<LiveId>,
-  other: Fields<LiveId>,
+pub fn mixed<Id: Copy + Equal>(
+  kept: Fields<Id>,
+  other: Fields<Id>,
   takes_other: fn(FieldName) -> Bool,
-) -> Fields<LiveId> {
+) -> Fields<Id> {
   claim every name: FieldName {
     result.get(name) == if takes_other(name) { other.get(name) } else { kept.get(name) }
   }

@@ -158,6 +158,20 @@ pub fn Step.after(self, plan_id: Str) -> Live {
   }
 }
 
+// Returns the live record as copying back leaves it, or none if there's nothing to settle.
+pub fn Step.settled(self) -> Live? {
+  comparison = @comparison()
+  names = Set.of(comparison.differing().filter(name => comparison.settles(name, @choices)))
+  if names.is_empty() { return none }
+
+  Live {
+    ..@before,
+    version: @before.version + 1,
+    baseline: merge.mixed(@before.baseline, @before.fields, name => names.has(name)),
+    settled: @before.settled.union(names),
+  }
+}
+
 // A later edit is in a reversal's way if the reversal would remove its record, or if it gave a
 // third value to a field that the step changed. A record that's down keeps any such edits.
 pub spec fn Step.is_blocked_by(self, current: Live) -> Bool {
@@ -338,6 +352,8 @@ pub fn written(steps: Steps) -> List<LiveId> {
 // With no field, the conflict is that the record was taken down in production.
 pub data Conflict { record: LiveId, field: FieldName? }
 pub Conflict is Json
+
+pub data Resolution { record: LiveId, field: FieldName?, choice: Side }
 
 pub fn open_conflicts(steps: Steps) -> List<Conflict> {
   claim every conflict: Conflict {

@@ -4,10 +4,9 @@ import json { Json }
 import server/http { Created, Reply, Request, Response }
 import server/saved_state { Tx }
 import server/verbs { Verbs }
-import ./content { FieldName, LiveId, StagingId }
+import ./content { LiveId, StagingId }
 import ./gather
-import ./merge { Side }
-import ./plan { Plan, Stamp }
+import ./plan { Plan, Resolution, Stamp }
 import ./plan_view { PlanView, Summary }
 import ./promotion
 import ./records { Expected, Paging }
@@ -85,7 +84,6 @@ fn discard(caller: Editor, request: Request, id: Str) -> Response {
   })
 }
 
-data Resolution { record: LiveId, field: FieldName?, choice: Side }
 data Resolutions is Json { resolutions: List<Resolution> }
 
 fn resolve(

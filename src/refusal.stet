@@ -14,13 +14,13 @@ pub table Reason   | message: Literal {
   edited_since     | "reversing the plan would lose edits that were made in production since"
 }
 
-// Fails with 409 unless `records` is empty.
-pub fn if_any<Id: Key + Copy + Shown>(records: [Id], reason: Reason) {
+// Fails with 409 unless `records` is empty. A `message` replaces the reason's usual one.
+pub fn if_any<Id: Key + Copy + Shown>(records: [Id], reason: Reason, message: Literal? = none) {
   claim succeeds == records.is_empty()
 
   if records.is_empty() { return }
   named: List<(Text, Text)> = Set.of(records).map(id => ("record", "{id}"))
-  fail error.with_sentence(error.conflict(code: "{reason}"), reason.message, named)
+  fail error.with_sentence(error.conflict(code: "{reason}"), message else reason.message, named)
 }
 
 data RefusalView is Json { error: Text, message: Text, records: List<Text> }

@@ -298,10 +298,23 @@ fn promotions_follow_plans(before: State, after: State) -> Bool {
       return true
     }
 
-    later.baseline == earlier.baseline
+    (later.baseline == earlier.baseline or only_settles(earlier, later))
       and later.promoted_by == earlier.promoted_by
       and (earlier.is_published() or not later.is_published())
   })
+}
+
+// Visitors see the same record, and each baseline that moved was settled at the live value.
+fn only_settles(earlier: Live, later: Live) -> Bool {
+  names = earlier.baseline.keys() + later.baseline.keys()
+  earlier.is_published()
+    and later.is_published()
+    and later.kind == earlier.kind
+    and later.fields == earlier.fields
+    and names.all(name => {
+      later.baseline.get(name) == earlier.baseline.get(name)
+        or (later.baseline.get(name) == later.fields.get(name) and later.settled.has(name))
+    })
 }
 
 fn State.progress_of(self, plan_id: Str) -> Progress? {

@@ -172,6 +172,28 @@ test "an emergency edit neither moves a baseline nor publishes a draft" {
   expect not is_allowed(:publisher, state => put_live(edit state, 9, 1, target: 1))
 }
 
+// Settles the only field of record 2, along with some other edit to it.
+fn may_settle(role: Role, status: Status, also: fn(edit Live)) -> Bool {
+  is_allowed_after(state => put_live(edit state, 2, 1, 1, status), role, state => {
+    edit_live(edit state, 2, record => {
+      record.baseline = record.fields
+      record.settled.add("next")
+      also(edit record)
+    })
+  })
+}
+
+test "a publisher settles a field at its live value, and visitors see no change" {
+  expect may_settle(:publisher, :published, _ => {})
+  expect not may_settle(:editor, :published, _ => {})
+  expect not may_settle(:publisher, :taken_down, _ => {})
+  expect not may_settle(:publisher, :published, record => record.baseline["next"] = :number(1))
+  expect not may_settle(:publisher, :published, record => record.fields["a"] = :number(1))
+  expect not may_settle(:publisher, :published, record => record.kind = :menu)
+  expect not may_settle(:publisher, :published, record => record.status = :taken_down)
+  expect not may_settle(:publisher, :published, record => record.promoted_by = "applied")
+}
+
 // Publishes a record in the name of the prepared plan, whose only step is for record 3.
 fn may_promote(n: Int, take progress: Progress, set_up: fn(edit State)) -> Bool {
   promoted = Live {
