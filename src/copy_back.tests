@@ -2,7 +2,7 @@ import server/scenarios { TestClient, kill, start }
 import ./helpers {
   add_live, add_member, changes, choice, column, copy_back_at, copy_back_now, expect_refusal, field,
   fields_of, live_id, path_of, plan_for, prepare, promote, promoted_page, seen_now, set, stage,
-  version_of, with_server,
+  undo, version_of, with_server,
 }
 
 with scenarios
@@ -145,5 +145,85 @@ test "a copy-back that would make a staging record too large changes nothing" {
     expect fields_of(pat, staged_a) == `{"phone":"111"}`
     expect_refusal(copy_back_now(pat, [a, b], [choice(b, "x", "staging")]), "no_such_conflict", [b])
     expect copy_back_now(pat, [a]).status() == 200
+  })
+}
+
+test "a settled value that a reversal leaves stays settled, and still stops an earlier reversal" {
+  with_server(() => {
+    pat = add_member("pat", :publisher)
+    staged = stage(pat, `{"title":"Hi","phone":"111"}`)
+    (first, page) = (promote(pat, [staged]), live_id(pat, staged))
+    set(pat, staged, `{"title":"Hello","phone":"222"}`)
+    set(pat, page, `{"phone":"999"}`)
+    second = prepare(pat, [staged])
+    _ = helpers.choose(pat, second, page, "phone", "production")
+    expect helpers.apply(pat, second).status() == 200
+    expect copy_back_now(pat, [page]).json_at("settled") == listing(page, ["phone"])
+
+    expect undo(pat, second).status() == 200
+    expect fields_of(pat, page) == `{"title":"Hi","phone":"999"}`
+    expect fields_of(pat, staged) == `{"title":"Hello","phone":"999"}`
+    expect changes(pat.get("/differences")) == ["title staging_only"]
+    expect_refusal(undo(pat, first), "edited_since", [page])
+  })
+}
+
+// Both histories reach the same values, so only the record of who set the baseline tells them
+// apart.
+test "a change that a plan found on both sides is an emergency edit again, unless it was settled" {
+  with_server(() => {
+    pat = add_member("pat", :publisher)
+    (page, staged) = add_live(pat, `{"a":1}`)
+    both = each(`{"a":2}`, `{"a":null}`)
+    for id in [page, staged] { set(pat, id, both) }
+    first = promote(pat, [staged])
+    is_settled = each(false, true)
+    for fields in [`{"a":3}`, both] {
+      set(pat, page, fields)
+      if is_settled {
+        expect copy_back_now(pat, [page]).int_at("settled.size") == 1
+      }
+    }
+
+    // A later plan that's reversed makes no difference, and nor does a restart.
+    set(pat, staged, `{"a":4}`)
+    expect undo(pat, promote(pat, [staged])).status() == 200
+    kill()
+    start([])
+
+    expect undo(pat, first).status() == 200
+    expect changes(pat.get("/differences"))
+      == [if is_settled { "a staging_only" } else { "a conflict" }]
+  })
+}
+
+test "settling a field doesn't settle a later edit to it" {
+  with_server(() => {
+    pat = add_member("pat", :publisher)
+    (page, staged) = add_live(pat, `{"a":1}`)
+    set(pat, page, `{"a":2}`)
+    expect copy_back_now(pat, [page]).status() == 200
+    for id in [page, staged] { set(pat, id, `{"a":3}`) }
+    expect undo(pat, promote(pat, [staged])).status() == 200
+
+    set(pat, staged, `{"a":4}`)
+    expect changes(plan_for(pat, [staged])) == ["a conflict"]
+  })
+}
+
+test "a settled edit stays through a reversal, or stops it" {
+  with_server(() => {
+    pat = add_member("pat", :publisher)
+    (page, staged) = add_live(pat, `{"a":1,"b":1}`)
+    set(pat, staged, `{"a":2}`)
+    plan = promote(pat, [staged])
+    set(pat, page, `{"a":3,"b":3}`)
+    expect copy_back_now(pat, [page]).status() == 200
+    expect_refusal(undo(pat, plan), "edited_since", [page])
+
+    set(pat, page, `{"a":1}`)
+    expect copy_back_now(pat, [page]).status() == 200
+    expect undo(pat, plan).status() == 200 and fields_of(pat, page) == `{"a":1,"b":3}`
+    expect changes(pat.get("/differences")) == []
   })
 }

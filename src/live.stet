@@ -26,3 +26,8 @@ pub fn never_published(kind: Kind) -> Live {
 }
 
 pub fn Live.is_published(self) -> Bool { @status is :published }
+
+// A publisher settled the field at the value that it has now.
+pub fn Live.is_settled(self, name: FieldName) -> Bool {
+  @settled.has(name) and @fields.get(name) == @baseline.get(name)
+}

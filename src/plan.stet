@@ -155,6 +155,7 @@ pub fn Step.after(self, plan_id: Str) -> Live {
     fields: @merged(),
     baseline: @staged,
     promoted_by: plan_id,
+    settled: @before.settled.filter(name => @staged.get(name) == @before.baseline.get(name)),
   }
 }
 
@@ -191,16 +192,18 @@ pub spec fn Step.is_undone_in(self, current: Live, undone: Live) -> Bool {
 }
 
 // Each field goes back unless it has been edited since, and so does its baseline if the step moved
-// that.
+// that. But a settled value that stays as it is keeps its baseline.
 spec fn Step.are_fields_undone_in(self, current: Live, undone: Live) -> Bool {
   opaque
 
   every name: FieldName {
     goes_back = current.fields.get(name) == @outcome(name)
     was_moved = @staged.get(name) != @before.baseline.get(name)
+    stays_settled = current.is_settled(name) and undone.fields.get(name) == current.fields.get(name)
+    source = if goes_back and was_moved and not stays_settled { @before } else { current }
     undone.fields.get(name) == (if goes_back { @before } else { current }).fields.get(name)
-      and undone.baseline.get(name)
-        == (if goes_back and was_moved { @before } else { current }).baseline.get(name)
+      and undone.baseline.get(name) == source.baseline.get(name)
+      and undone.settled.has(name) == source.settled.has(name)
   }
 }
 
@@ -245,12 +248,23 @@ pub fn Step.undone(self, current: Live) -> Live? {
     version: current.version + 1,
     status: if current.is_published() { @before.status } else { current.status },
     fields: comparison.merged(Map()),
-    // An edited field keeps its baseline, since the edit may have the old baseline's value.
-    baseline: merge.mixed(current.baseline, @before.baseline, name => {
-      current.fields.get(name) == applied.get(name)
-        and @staged.get(name) != @before.baseline.get(name)
-    }),
+    baseline: merge.mixed(
+      current.baseline,
+      @before.baseline,
+      name => @restores_baseline(name, applied, current),
+    ),
+    settled: current.settled
+      .filter(name => not @restores_baseline(name, applied, current))
+      .union(@before.settled.filter(name => @restores_baseline(name, applied, current))),
   }
+}
+
+// An edited field keeps its baseline, since the edit may have the old baseline's value. So does a
+// settled value that was already live before the step, or it would be an emergency edit again.
+fn Step.restores_baseline(self, name: FieldName, applied: Fields<LiveId>, current: Live) -> Bool {
+  current.fields.get(name) == applied.get(name)
+    and @staged.get(name) != @before.baseline.get(name)
+    and not (current.is_settled(name) and current.fields.get(name) == @before.fields.get(name))
 }
 
 // With no edit in between, a reversal gives back just what was there, at a later version.
