@@ -122,13 +122,17 @@ pub fn undo(client: TestClient, plan: Str) -> Reply { client.post("{plan}/revers
 
 pub fn version_of(client: TestClient, id: Str) -> Int { client.get(path_of(id)).int_at("version") }
 
-// Returns the JSON that names a live record, at its current versions, for copying back.
-pub fn seen_now(client: TestClient, id: Str) -> Text {
+// Returns the JSON that names a live record for copying back.
+pub fn seen_at(id: Str, live_version: Int, staging_version: Int) -> Text {
   json.object()
     .put("live_id", id)
-    .put("live_version", version_of(client, id))
-    .put("staging_version", client.get("/staging/copies/{id}").int_at("version"))
+    .put("live_version", live_version)
+    .put("staging_version", staging_version)
     .finish()
+}
+
+pub fn seen_now(client: TestClient, id: Str) -> Text {
+  seen_at(id, version_of(client, id), client.get("/staging/copies/{id}").int_at("version"))
 }
 
 pub fn copy_back_at(client: TestClient, seen: [Text], choices: List<Text> = []) -> Reply {

@@ -4,12 +4,12 @@ import random { Rng }
 import server/scenarios { Reply, TestClient, kill, start }
 import ./helpers { add_member, field, path_of, plan_for, with_server }
 import ./model {
-  Cell, Choice, Conflict, Entry, Link, Move, Refusal, Row, Shown, Side, Site, field_names,
+  Cell, Choice, Conflict, Entry, Link, Move, Refusal, Row, Seen, Shown, Side, Site, field_names,
 }
 
 with scenarios
 
-const history_size = 150
+const history_size = 170
 const max_records = 10  // so that a position is one digit
 
 fn pick<T: Copy>(edit rng: Rng, items: [T]) -> T { items[rng.below(items.size)] }
@@ -71,6 +71,20 @@ fn any_choices(edit rng: Rng, site: Site, conflicts: [Conflict]) -> List<Choice>
   })
 }
 
+// Mostly names live records at their current versions.
+fn any_copy_back(edit rng: Rng, site: Site, live: [Int]) -> Move {
+  positions = Set.of(List.filled_by(1 + rng.below(3), _ => any_position(edit rng, site, live)))
+  named = positions.keys().map(at => Seen {
+    at,
+    live_version: site.records[at].production.version - Int(rng.below(16) == 0),
+    staging_version: site.records[at].staging.version - Int(rng.below(16) == 0),
+  })
+
+  conflicts = site.conflicts_in(named)
+  has_choices = if conflicts.is_empty() { rng.below(8) == 0 } else { rng.below(4) > 0 }
+  :copy_back(named, if has_choices { any_choices(edit rng, site, conflicts) } else { [] })
+}
+
 fn any_move(edit rng: Rng, site: Site) -> Move {
   kind = pick<Text>(edit rng, ["page", "form", "menu"])
   if site.records.size < 3 { return :add_draft(kind, Map()) }
@@ -81,7 +95,7 @@ fn any_move(edit rng: Rng, site: Site) -> Move {
   name = pick(edit rng, field_names)
   has_room = site.records.size < max_records and drafts.size < 5
   recent = site.plans.size - 1 - rng.below(4)
-  match rng.below(40) {
+  match rng.below(45) {
     0 if has_room => :add_draft(kind, any_row(edit rng, site, drafts))
     1 if has_room => :add_live(kind, any_row(edit rng, site, live))
     2 | 3 => :delete_draft(draft)
@@ -93,6 +107,7 @@ fn any_move(edit rng: Rng, site: Site) -> Move {
       :resolve(recent, any_choices(edit rng, site, site.plans[recent].conflicts()))
     28 | 29 if recent >= 0 => :apply(recent)
     30..=34 if recent >= 0 => :undo(recent)
+    40..=44 => any_copy_back(edit rng, site, live)
     else => :prepare([draft, any_position(edit rng, site, drafts)])
   }
 }
@@ -169,14 +184,22 @@ fn Server.prepare(edit self, selected: [Int]) -> Reply {
 
 data Resolution is Json { record: Text, field: Text?, choice: Side }
 
-fn Server.resolve(self, number: Int, choices: [Choice]) -> Reply {
-  resolutions = choices.map(choice => Resolution {
+fn Server.resolutions(self, choices: [Choice]) -> List<Resolution> {
+  choices.map(choice => Resolution {
     record: @live_ids[choice.conflict.record],
     field: choice.conflict.field,
     choice: choice.side,
   })
+}
 
-  @client.post("{@plans[number]}/resolve", field("resolutions", json.encode(resolutions)))
+fn Server.resolve(self, number: Int, choices: [Choice]) -> Reply {
+  @client.post("{@plans[number]}/resolve", field("resolutions", json.encode(@resolutions(choices))))
+}
+
+fn Server.copy_back(self, named: [Seen], choices: [Choice]) -> Reply {
+  records =
+    named.map(seen => helpers.seen_at(@live_ids[seen.at], seen.live_version, seen.staging_version))
+  helpers.copy_back_at(@client, records, @resolutions(choices).map(made => json.encode(made)))
 }
 
 // Returns the reply, and the status that it has if the move is allowed.
@@ -193,6 +216,7 @@ fn Server.make(edit self, move: Move) -> (Reply, Int) {
     :discard(number) => (@client.delete(@plans[number]), 204)
     :apply(number) => (helpers.apply(@client, @plans[number]), 200)
     :undo(number) => (helpers.undo(@client, @plans[number]), 200)
+    :copy_back(named, choices) => (@copy_back(named, choices), 200)
   }
 }
 
@@ -233,6 +257,24 @@ fn Server.expect_records(self, site: Site) {
   expect @listed("production", @live_ids) == live
 }
 
+// Links that are compared have live ids, so `staging_id` is the only place for a staging id.
+fn Server.compared(self, reply: Reply) -> Text {
+  var body = with_positions(reply.body, @live_ids)
+  for at, id in @staging_ids {
+    body = body.replace("\"staging_id\":\"{id}\"", "\"staging_id\":{at}")
+  }
+
+  body
+}
+
+data Differences is Json { records: List<model.Difference> }
+
+fn Server.expect_differences(self, site: Site, side: Side?) {
+  query = if side is some(wanted) { "?side={wanted.name}" } else { "" }
+  reply = @client.get("/differences{query}")
+  expect json.decode<Differences>(@compared(reply)).records == site.differences(side)
+}
+
 data PlanView is Json {
   version: Int,
   status: Text,
@@ -248,13 +290,7 @@ fn Server.expect_plan(self, reply: Reply, site: Site, plan: model.Plan) {
     return
   }
 
-  // A plan's links have live ids, so this is the only place for a staging id.
-  var body = with_positions(reply.body, @live_ids)
-  for at, id in @staging_ids {
-    body = body.replace("\"staging_id\":\"{id}\"", "\"staging_id\":{at}")
-  }
-
-  var view = json.decode<PlanView>(body)
+  var view = json.decode<PlanView>(@compared(reply))
   for edit record in view.records { record.fields.sort_by(shown => shown.name[..]) }
   view.conflicts.sort_by(conflict => (conflict.record, conflict.field else ""))
   expect (view.version, view.status) == (plan.version, plan.status)
@@ -280,6 +316,9 @@ fn compare(seed: u32) {
         }
 
         if move is :resolve(number, _) { server.expect_plan(reply, site, site.plans[number]) }
+        if move is :copy_back(_, _) {
+          expect json.decode<model.Report>(server.compared(reply)) == site.report
+        }
       }
 
       if rng.below(40) == 0 {
@@ -288,6 +327,7 @@ fn compare(seed: u32) {
       }
 
       server.expect_records(site)
+      server.expect_differences(site, pick<Side?>(edit rng, [none, none, :staging, :production]))
       recent = site.plans.size - 1 - rng.below(3)
       if recent >= 0 {
         server.expect_plan(server.client.get(server.plans[recent]), site, site.plans[recent])
@@ -333,4 +373,31 @@ test "the fixed histories reach each refusal, each action and mixed choices" {
   ]
   expect actions.keys().sorted() == ["create", "restore", "skip", "unchanged", "update"]
   expect has_mixed_choices
+}
+
+test "the fixed histories copy back each kind of change, and reach each of its 409s" {
+  set_time_limit(2m)
+  var reached = Set<Text>()
+  for seed in 0..fixed_seeds {
+    moves = history(seed)
+    for at, (move, refusal, _) in moves {
+      :copy_back(named, choices) = move else continue
+      if refusal is some(made) {
+        reached.add(made.code)
+        continue
+      }
+
+      for choice in choices { reached.add("chose {choice.side.name}") }
+      for record in moves[at - 1].2.differences(none) {
+        if named.any(seen => seen.at == record.live_id) {
+          reached.extend(record.fields.map(shown => shown.change))
+        }
+      }
+    }
+  }
+
+  expect reached.keys().sorted() == [
+    "chose production", "chose staging", "conflict", "no_such_conflict", "no_such_record",
+    "production_only", "same_in_both", "staging_only", "stale",
+  ]
 }

@@ -23,6 +23,7 @@ pub data Production {
   is_live: Bool = false,
   was_taken_down: Bool = false,
   last_plan: Int? = none,
+  settled: Set<Text> = Set(),  // the fields whose baselines came from copying back
 }
 
 pub data Record { kind: Text, staging: Staging, production: Production = Production {} }
@@ -44,7 +45,15 @@ pub data Plan {
   writes: List<(Int, Production)> = [],  // each record's position, and what the plan left there
 }
 
-pub data Site { records: List<Record> = [], plans: List<Plan> = [] }
+pub data Report is Json { settled: List<Conflict>, conflicts: List<Conflict> }
+
+pub data Site {
+  records: List<Record> = [],
+  plans: List<Plan> = [],
+  report: Report? = none,  // the reply to the latest copy-back
+}
+
+pub data Seen { at: Int, live_version: Int, staging_version: Int }
 
 pub type Move =
   | add_draft(kind: Text, fields: Row)
@@ -58,6 +67,7 @@ pub type Move =
   | discard(Int)
   | apply(Int)
   | undo(Int)
+  | copy_back(named: List<Seen>, choices: List<Choice>)
 
 // A refusal's code, and the records that it names in each environment.
 pub data Refusal { code: Text, staged: List<Int> = [], live: List<Int> = [] }
@@ -142,6 +152,7 @@ fn Site.change(edit self, move: Move) {
     }
     :apply(number) => @apply(number)
     :undo(number) => @undo(number)
+    :copy_back(named, choices) => @copy_back(named, choices)
   }
 }
 
@@ -281,6 +292,17 @@ pub data ShownField {
   choice: Side?,
 }
 
+fn Record.shown(self, name: Str, choice: Side?) -> ShownField {
+  ShownField {
+    name,
+    change: @change(name),
+    baseline: @production.baseline.get(name),
+    staging: @staging.fields.get(name),
+    production: @production.fields.get(name),
+    choice,
+  }
+}
+
 fn Plan.action(self, at: Int) -> Text {
   production = @seen[at].production
   if production.is_live {
@@ -299,14 +321,10 @@ fn Plan.action(self, at: Int) -> Text {
 pub fn Plan.shown(self) -> List<Shown> {
   @touched().map(at => {
     record = @seen[at]
-    fields = field_names.map(name => ShownField {
-      name,
-      change: record.change(name),
-      baseline: record.production.baseline.get(name),
-      staging: record.staging.fields.get(name),
-      production: record.production.fields.get(name),
-      choice: @choices.get(Conflict { record: at, field: name }),
-    })
+    fields = field_names.map(name => record.shown(name, @choices.get(Conflict {
+      record: at,
+      field: name,
+    })))
 
     Shown {
       staging_id: at,
@@ -349,6 +367,9 @@ fn Site.apply(edit self, number: Int) {
       baseline: staging.fields,
       is_live: true,
       last_plan: number,
+      settled: production.settled.filter(
+        name => staging.fields.get(name) == production.baseline.get(name)
+      ),
     }
 
     @plans[number].writes.push((at, @records[at].production))
@@ -370,13 +391,16 @@ fn Site.undo(edit self, number: Int) {
   var edited = List<Int>()
   for (at, after) in plan.writes {
     (before, now) = (plan.seen[at].production, copy @records[at].production)
-    var fields = copy now.fields, baseline = copy now.baseline
+    var fields = copy now.fields, baseline = copy now.baseline, settled = copy now.settled
     for name in field_names {
       (was, wrote, has) = (before.fields.get(name), after.fields.get(name), now.fields.get(name))
       if has == wrote {
         fields = with_cell(fields, name, was)
+        if was == has and settled.has(name) and baseline.get(name) == has { continue }
         if after.baseline.get(name) != before.baseline.get(name) {
           baseline = with_cell(baseline, name, before.baseline.get(name))
+          settled.retain(other => other != name)
+          if before.settled.has(name) { settled.add(name) }
         }
       } else if now.is_live and (not before.is_live or (was != wrote and was != has)) {
         edited.push(at)
@@ -390,9 +414,112 @@ fn Site.undo(edit self, number: Int) {
       version: now.version + 1,
       baseline,
       last_plan: before.last_plan,
+      settled,
     }
   }
 
   refuse_any("edited_since", live: edited)
   @plans[number].status = "reversed"
+}
+
+pub data Difference is Json {
+  staging_id: Int,
+  live_id: Int,
+  kind: Text,
+  status: Text,
+  staging_version: Int,
+  live_version: Int?,
+  fields: List<ShownField>,
+}
+
+pub fn Site.differences(self, side: Side?) -> List<Difference> {
+  var found = List<Difference>()
+  for at, record in @records {
+    Record { kind, staging, production } = record
+    fields =
+      field_names.map(name => record.shown(name, none)).filter(field => field.change != "unchanged")
+    if staging.is_deleted or (production.is_live and fields.is_empty()) { continue }
+
+    status = if production.is_live {
+      "live"
+    } else if production.was_taken_down {
+      "taken_down"
+    } else {
+      "new"
+    }
+
+    words = fields.map(field => field.change) + [Text(status)]
+    if side == :staging and not words.any(word => word is "new" | "staging_only" | "conflict") {
+      continue
+    }
+
+    if side == :production and words.all(word => word is "new" | "live" | "staging_only") {
+      continue
+    }
+
+    found.push(Difference {
+      staging_id: at,
+      live_id: at,
+      kind,
+      status,
+      staging_version: staging.version,
+      live_version: if production.is_live { production.version } else { none },
+      fields,
+    })
+  }
+
+  found
+}
+
+pub fn Site.conflicts_in(self, named: [Seen]) -> List<Conflict> {
+  named
+    .flat_map(seen => field_names.map(field => Conflict { record: seen.at, field }))
+    .filter(each => each.field is some(name) and @records[each.record].change(name) == "conflict")
+}
+
+fn Site.copy_back(edit self, named: [Seen], choices: [Choice]) {
+  refuse_any(
+    "no_such_record",
+    live: named.map(seen => seen.at).filter(at => not @records[at].production.is_live),
+  )
+  refuse_any(
+    "stale",
+    named
+      .filter(seen => seen.staging_version != @records[seen.at].staging.version)
+      .map(seen => seen.at),
+    named
+      .filter(seen => seen.live_version != @records[seen.at].production.version)
+      .map(seen => seen.at),
+  )
+  conflicts = @conflicts_in(named)
+  misfits = choices.filter(choice => not conflicts.has(choice.conflict))
+  refuse_any("no_such_conflict", live: misfits.map(choice => choice.conflict.record))
+
+  var report = Report { settled: [], conflicts: [] }
+  for seen in named {
+    was = copy @records[seen.at]
+    edit now = @records[seen.at]
+    for name in field_names {
+      (place, change) = (Conflict { record: seen.at, field: name }, was.change(name))
+      side = choices.last_where(choice => choice.conflict == place)?.side
+      if change == "unchanged" or change == "staging_only" { continue }
+      if change == "conflict" and side is none {
+        report.conflicts.push(place)
+        continue
+      }
+
+      report.settled.push(place)
+      value = was.production.fields.get(name)
+      now.production.baseline = with_cell(now.production.baseline, name, value)
+      now.production.settled.add(name)
+      now.production.version = was.production.version + 1
+      if side != :staging {
+        now.staging.fields = with_cell(now.staging.fields, name, value)
+      }
+    }
+
+    if now.staging.fields != was.staging.fields { now.staging.version += 1 }
+  }
+
+  @report = report
 }
