@@ -6,7 +6,8 @@ import server/request_search
 import server/scenarios { TestClient, kill, start }
 import ./helpers {
   add_live, add_member, apply, fields_of, live_count, prepare, promote, set, signed_in, choose,
-  field, link, live_id, patch, path_of, plan_for, stage, undo, with_server,
+  field, link, live_id, patch, path_of, plan_for, stage, undo, with_server, copy_back_at, seen_now,
+  version_of,
 }
 
 with scenarios
@@ -63,6 +64,28 @@ test "a choice that races with applying a plan is either refused or stops it" {
     }))
 
     expect statuses.sorted() == [200, 409] and fields_of(pat, page) == `{"a":3}`
+  })
+}
+
+test "an edit on either side that races with copying back is neither lost nor settled" {
+  with_server(() => {
+    (pat, sam) = (add_member("pat", :publisher), add_member("sam", :publisher))
+    (page, staged) = add_live(pat, `{"a":1}`)
+    set(pat, page, `{"a":2}`)
+    (seen, edited) = (seen_now(pat, page), each(page, staged))
+    statuses = simulate(only: [], () => tasks.map_index(3, i => {
+      if i == 0 {
+        patch(sam, edited, `{"a":3}`).status()
+      } else {
+        copy_back_at(pat, [seen]).status()
+      }
+    }))
+
+    expect statuses[0] == 200 and fields_of(pat, edited) == `{"a":3}`
+    was_copied = statuses[1..].has(200)
+    expect statuses.count(status => status == 409) == if was_copied { 1 } else { 2 }
+    expect pat.get("/differences").int_at("records.0.fields.0.baseline")
+      == if was_copied { 2 } else { 1 }
   })
 }
 
@@ -132,6 +155,28 @@ test "whatever fails, a plan is prepared and discarded along with all of its rec
     for path in paths { expect pat.get(path).int_at("records.size") == 2 }
     if made.end is :status(201) { expect paths.has("/plans/{made.text_at("id")}") }
     if discarded.end is :status(204) { expect not paths.has(older) }
+  })
+}
+
+test "whatever fails, records are copied back and settled together or not at all" {
+  with_server(() => {
+    pat = add_member("pat", :publisher)
+    pages = List.filled_by(2, _ => add_live(pat, `{"a":1}`))
+    for (page, _) in pages { set(pat, page, `{"a":2}`) }
+    seen = pages.map(((page, _)) => seen_now(pat, page))
+    copier = pat.with_header("idempotency-key", "c")
+    reply = simulate(() => copy_back_at(copier, seen))
+
+    is_done = pat.get("/differences").int_at("records.size") == 0
+    if reply.end is :status(200) { expect is_done }
+    for (page, staged) in pages {
+      expect fields_of(pat, page) == `{"a":2}`
+      expect fields_of(pat, staged) == if is_done { `{"a":2}` } else { `{"a":1}` }
+      expect version_of(pat, page) == if is_done { 3 } else { 2 }
+    }
+
+    // A client that got no reply tries again.
+    expect copy_back_at(copier, seen).int_at("settled.size") == 2
   })
 }
 

@@ -73,3 +73,23 @@ test "an old plan can be resolved or discarded" {
     expect apply(admin, old_plan(3)).status() == 200 and fields_of(admin, page) == `{"price":250}`
   })
 }
+
+test "an old emergency edit is listed and copied back, and the applied plans read as they did" {
+  with_old_data(() => {
+    start([])
+    admin = signed_in("ann")
+    found = admin.get("/differences?side=production")
+    expect helpers.changes(found) == ["price conflict"]
+    (page, staged) = (found.text_at("records.0.live_id"), found.text_at("records.0.staging_id"))
+    keep = helpers.choice(page, "price", "production")
+    expect helpers.copy_back_now(admin, [page], [keep]).status() == 200
+
+    kill()
+    start([])
+    expect fields_of(admin, staged) == `{"price":250}`
+    expect helpers.changes(admin.get("/differences?side=production")) == []
+    for at in [0, 1, 4] { expect admin.get(old_plan(at)).body == old_reply(at) }
+    expect_refusal(apply(admin, old_plan(2)), "stale", [staged, page])
+    expect_refusal(undo(admin, old_plan(1)), "edited_since", [page])
+  })
+}
