@@ -72,13 +72,16 @@ class Server:
     def live_fields(self, live_id):
         return self.call("GET", f"/production/records/{live_id}")["fields"]
 
-    def production(self):
-        records, cursor = {}, ""
+    def listed(self, path, query=""):
+        records, cursor = [], ""
         while cursor is not None:
-            page = self.call("GET", f"/production/records?limit=200&from={cursor}")
-            records.update((record["id"], record["fields"]) for record in page["records"])
+            page = self.call("GET", f"{path}?limit=200&from={cursor}{query}")
+            records += page["records"]
             cursor = page.get("next")
         return records
+
+    def production(self):
+        return {record["id"]: record["fields"] for record in self.listed("/production/records")}
 
 
 def in_parallel(work, items):
