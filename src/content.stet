@@ -95,12 +95,18 @@ pub spec fn is_translation<From, To>(
   made: Fields<To>,
   matches: fn(From, To) -> Bool,
 ) -> Bool {
-  every name: FieldName {
-    match (source.get(name), made.get(name)) {
-      (none, none) => true
-      (some(was), some(now)) => is_same_value(was, now, matches)
-      else => false
-    }
+  every name: FieldName { is_same_field(source.get(name), made.get(name), matches) }
+}
+
+pub spec fn is_same_field<From, To>(
+  source: Value<From>?,
+  made: Value<To>?,
+  matches: fn(From, To) -> Bool,
+) -> Bool {
+  match (source, made) {
+    (none, none) => true
+    (some(was), some(now)) => is_same_value(was, now, matches)
+    else => false
   }
 }
 

@@ -6,9 +6,11 @@ import ./content { FieldName, LiveId, StagingId }
 import ./gather
 import ./merge { Side }
 import ./plan { Conflict, Resolution, Step, Steps }
+import ./production
 import ./records
 import ./refusal
 import ./roles { Publisher }
+import ./staging
 import ./state { database, Staged, State }
 
 pub fn add_routes(edit router: http.Router<Text>) {
@@ -40,24 +42,77 @@ fn copy_back(publisher: Publisher, request: Request, given: CopyBack) -> Respons
     made => (Conflict { record: made.record, field: made.field }, made.choice),
   )
   database.write(request, publisher.caller, (state, _) => {
-    check_versions(state, given.records)
-    var steps = compare(state, given.records)
-    choose(edit steps, choices)
-    settle_all(edit state, steps)
+    steps = steps_for(state, given.records, choices)
+    copy_to_staging(edit state, steps)
+    settle(edit state, steps)
     http.json_of(200, report(steps))
   })
 }
 
+// The step has a live record just as it is now in both environments.
+spec fn is_current(state: State, id: LiveId, step: Step) -> Bool {
+  state.staging.row(step.staging_id) is some(record)
+    and record.live_id == id
+    and record.version == step.staged_version
+    and content.is_translation(
+      record.fields,
+      step.staged,
+      (source, made) => state.are_counterparts(source, made),
+    )
+    and state.production.row(id) == step.before
+    and step.before.status is :published
+}
+
+// Compares the named records as a plan would, but gathers no others.
+fn steps_for(state: State, named: [Seen], choices: Map<Conflict, Side>) -> Steps {
+  claim if succeeds {
+    every seen in named {
+      result.get(seen.live_id) is some(step)
+        and step.before.version == seen.live_version
+        and step.staged_version == seen.staging_version
+    }
+  }
+
+  claim if succeeds {
+    every id, step in result {
+      is_current(state, id, step)
+        and (any seen in named { seen.live_id == id })
+        and every name: FieldName {
+          step.choices.get(name) == choices.get(Conflict { record: id, field: name })
+        }
+    }
+  }
+
+  check_versions(state, named)
+  var steps = compare(state, named)
+  choose(edit steps, choices)
+  steps
+}
+
 fn copy_of(state: State, id: LiveId) -> StagingId {
+  claim every other: StagingId { (result == other) == state.are_counterparts(other, id) }
+
   state.staging_id_of(id) else panic("a live record has no copy in staging")
 }
 
+spec fn is_as_seen(state: State, seen: Seen) -> Bool {
+  state.production.row(seen.live_id)?.version == seen.live_version and every id: StagingId {
+    if state.are_counterparts(id, seen.live_id) {
+      state.staging.row(id)?.version == seen.staging_version
+    }
+  }
+}
+
 fn check_versions(state: State, named: [Seen]) {
+  claim succeeds == every seen in named { state.has_live(seen.live_id) and is_as_seen(state, seen) }
+
   missing = named.map(seen => seen.live_id).filter(id => not state.is_live(id))
   refusal.if_any(missing, :no_such_record, message: "a named record isn't live")
 
   var changed = List<Text>()
-  for seen in named {
+  for at, seen in named {
+    invariant changed.is_empty() == every done in 0..at { is_as_seen(state, named[done]) }
+
     staging_id = copy_of(state, seen.live_id)
     if state.staging.read(staging_id, record => record.version) != seen.staging_version {
       changed.push(Text(staging_id))
@@ -71,10 +126,25 @@ fn check_versions(state: State, named: [Seen]) {
   refusal.if_any(changed, :stale, message: "records have changed, so read the differences again")
 }
 
-// Compares the records as a plan would, but gathers no others.
 fn compare(state: State, named: [Seen]) -> Steps {
+  claim if succeeds {
+    every id: LiveId {
+      result.has(id) == any seen in named { seen.live_id == id }
+    }
+  }
+
+  claim if succeeds {
+    every id, step in result { gather.is_snapshot(state, id, step) }
+  }
+
   var steps: Steps = Map(), size = 0
-  for seen in named {
+  for at, seen in named {
+    invariant every id: LiveId {
+      steps.has(id) == any done in 0..at { named[done].live_id == id }
+    }
+
+    invariant every id, made in steps { gather.is_snapshot(state, id, made) }
+
     (id, step) = gather.step_for(state, copy_of(state, seen.live_id), is_selected: true)
     size += step.size()
     gather.check_limits(named.size, size)
@@ -84,31 +154,184 @@ fn compare(state: State, named: [Seen]) -> Steps {
   steps
 }
 
+// The step is as it was, but for the choices that are given.
+spec fn has_choices(was: Step?, now: Step?, given: fn(FieldName) -> Side?) -> Bool {
+  earlier = was else return now is none
+  now is some(later)
+    and identical(later, Step {
+      ..earlier,
+      choices: later.choices,
+      takedown_choice: later.takedown_choice,
+    })
+    and every name: FieldName {
+      later.choice(name) == (given(name) else earlier.choice(name))
+    }
+}
+
 fn choose(edit steps: Steps, choices: Map<Conflict, Side>) {
+  claim if succeeds {
+    every id: LiveId {
+      has_choices((old steps).get(id), steps.get(id), name => choices.get(Conflict {
+        record: id,
+        field: name,
+      }))
+    }
+  }
+
   var misfits = List<LiveId>()
   for Conflict { record, field }, side in choices {
+    invariant if misfits.is_empty() {
+      every id: LiveId {
+        has_choices((old steps).get(id), steps.get(id), name => {
+          conflict = Conflict { record: id, field: name }
+          if _rest.has(conflict) { none } else { choices.get(conflict) }
+        })
+      }
+    }
+
     if not (steps.has(record) and steps[record].choose(field, side)) { misfits.push(record) }
   }
 
   refusal.if_any(misfits, :no_such_conflict, message: "the named records have no such conflict")
 }
 
-fn settle_all(edit state: State, steps: Steps) {
-  for id, step in steps {
-    copy_to_staging(edit state, step)
-    if step.settled() is some(record) { state.production.put(id, record) }
-  }
+// Each field that's copied back has production's value, with staging's ids. The others are as they
+// were.
+spec fn is_copied(state: State, step: Step, was: Staged, now: Staged) -> Bool {
+  now.live_id == was.live_id
+    and now.kind == was.kind
+    and now.version == (if now.fields == was.fields { was.version } else { was.version + 1 })
+    and every name: FieldName {
+      if step.is_copied_back(name) {
+        content.is_same_field(
+          step.before.fields.get(name),
+          now.fields.get(name),
+          (source, made) => state.are_counterparts(made, source),
+        )
+      } else {
+        now.fields.get(name) == was.fields.get(name)
+      }
+    }
 }
 
-fn copy_to_staging(edit state: State, step: Step) {
+// Returns the step's staging record with the edits copied back, or none if that changes nothing.
+fn copied(state: State, step: Step) -> Staged? {
+  claim if succeeds {
+    state.staging.row(step.staging_id) is some(was) and is_copied(state, step, was, result else was)
+  }
+
+  claim if succeeds and result is some(now) { is_valid_edit(state, step.staging_id, now) }
+
   record = state.staging.get(step.staging_id) else panic("a compared record isn't in staging")
   edits = state.with_staging_ids(step.before.fields)
   fields =
     merge.mixed(record.fields, edits, name => step.comparison().copies_back(name, step.choices))
-  if fields == record.fields { return }
+  if fields == record.fields { return none }
 
   records.check_size(fields)
-  state.staging.put(step.staging_id, Staged { ..record, version: record.version + 1, fields })
+  staging.check_links(state, fields)
+  Staged { ..record, version: record.version + 1, fields }
+}
+
+// This is what the store's rules ask of an edit in staging.
+spec fn is_valid_edit(state: State, id: StagingId, now: Staged) -> Bool {
+  state.staging.row(id) is some(was)
+    and now.version > was.version
+    and now.live_id == was.live_id
+    and every target: StagingId {
+      if content.has_link(now.fields, target) { state.staging.row(target) is not none }
+    }
+}
+
+spec fn was_copied(before: State, after: State, step: Step) -> Bool {
+  before.staging.row(step.staging_id) is some(was)
+    and after.staging.row(step.staging_id) is some(now)
+    and is_copied(before, step, was, now)
+}
+
+fn copy_to_staging(edit state: State, steps: Steps) {
+  proved require every id, step in steps { state.are_counterparts(step.staging_id, id) }
+  claim if succeeds {
+    every _, step in steps { was_copied(old state, state, step) }
+  }
+
+  // An editor's unpromoted change is lost only if a publisher chose production for that field.
+  claim if succeeds {
+    every _, step in steps, name: FieldName {
+      step.staged.get(name) == step.before.baseline.get(name)
+        or step.choices.get(name) == :production
+        or ((old state).staging.row(step.staging_id) is some(was)
+          and state.staging.row(step.staging_id) is some(now)
+          and now.fields.get(name) == was.fields.get(name))
+    }
+  }
+
+  // Nothing else changes.
+  claim identical(state, State { ..old state, staging: state.staging })
+  claim every id: StagingId {
+    identical(state.staging.row(id), (old state).staging.row(id))
+      or (state.staging.row(id) is some(now)
+        and steps.get(now.live_id)?.staging_id == id
+        and is_valid_edit(old state, id, now))
+  }
+
+  before = copy state
+  for _, step in steps {
+    invariant every id, done in steps { _rest.has(id) or was_copied(before, state, done) }
+    invariant every id: StagingId {
+      identical(state.staging.row(id), before.staging.row(id))
+        or (state.staging.row(id) is some(now)
+          and steps.get(now.live_id)?.staging_id == id
+          and not _rest.has(now.live_id)
+          and is_valid_edit(before, id, now))
+    }
+
+    if copied(before, step) is some(record) { state.staging.put(step.staging_id, record) }
+  }
+}
+
+fn settle(edit state: State, steps: Steps) {
+  proved require every id, step in steps { state.production.row(id) == step.before }
+  claim every id, step in steps {
+    state.production.row(id) is some(now) and step.is_settled_in(now)
+  }
+
+  // Nothing else changes.
+  claim identical(state, State { ..old state, production: state.production })
+  claim every id: LiveId {
+    identical(state.production.row(id), (old state).production.row(id))
+      or (steps.get(id) is some(step)
+        and state.production.row(id) is some(now)
+        and now.version > step.before.version)
+  }
+
+  // Visitors see just what they did.
+  claim every id: LiveId {
+    (was, now) = ((old state).production.row(id), state.production.row(id))
+    now?.status == was?.status and now?.kind == was?.kind and now?.fields == was?.fields
+  }
+
+  claim if succeeds {
+    every id, _ in steps { state.links_hold_at(id) }
+  }
+
+  for id, step in steps {
+    invariant every key, done in steps {
+      _rest.has(key) or (state.production.row(key) is some(now) and done.is_settled_in(now))
+    }
+
+    invariant every key: LiveId {
+      identical(state.production.row(key), (old state).production.row(key))
+        or (not _rest.has(key)
+          and steps.get(key) is some(done)
+          and state.production.row(key) is some(now)
+          and now.version > done.before.version)
+    }
+
+    if step.settled() is some(record) { state.production.put(id, record) }
+  }
+
+  production.check_links(state, steps.keys())
 }
 
 fn report(steps: Steps) -> Report {

@@ -11,7 +11,7 @@ const max_steps = 5_000
 const max_plan_size = 20_000_000
 
 // The step has the record as it is now in both environments, and nothing has been chosen.
-spec fn is_snapshot(state: State, id: LiveId, step: Step) -> Bool {
+pub spec fn is_snapshot(state: State, id: LiveId, step: Step) -> Bool {
   opaque
 
   state.staging.row(step.staging_id) is some(record)

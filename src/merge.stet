@@ -43,6 +43,11 @@ pub fn Comparison.names(self) -> List<FieldName> {
 
 // Returns the fields whose three values aren't all equal, sorted by name.
 pub fn Comparison.differing(self) -> List<FieldName> {
+  claim every name: FieldName {
+    result.has(name)
+      == (@staged.get(name) != @baseline.get(name) or @live.get(name) != @baseline.get(name))
+  }
+
   removed = @baseline.keys().filter(name => not @staged.has(name) and not @live.has(name))
   (@names().filter(name => @change(name) is not :unchanged) + removed).sorted()
 }

@@ -137,6 +137,12 @@ pub spec fn Step.is_applied_in(self, record: Live, plan_id: Str) -> Bool {
 pub fn Step.after(self, plan_id: Str) -> Live {
   claim @is_applied_in(result, plan_id)
 
+  // A plan settles nothing.
+  claim every name: FieldName {
+    result.settled.has(name)
+      == (@before.settled.has(name) and @staged.get(name) == @before.baseline.get(name))
+  }
+
   // A value that differs from its baseline is an emergency edit. It's lost only if staging has
   // changed the field too, and a publisher chose that. Every other field gets staging's value.
   claim every name: FieldName {
@@ -159,17 +165,48 @@ pub fn Step.after(self, plan_id: Str) -> Live {
   }
 }
 
+// Production changed the field, and either staging didn't, or production won their conflict.
+pub spec fn Step.is_copied_back(self, name: FieldName) -> Bool {
+  baseline = @before.baseline.get(name)
+  @before.fields.get(name) != baseline
+    and (@staged.get(name) == baseline or (@has_conflict(name) and @choice(name) == :production))
+}
+
+// Each emergency edit is settled, but for an open conflict, and no other baseline moves.
+pub spec fn Step.is_settled_in(self, record: Live) -> Bool {
+  record.kind == @before.kind
+    and record.status == @before.status
+    and record.fields == @before.fields
+    and record.promoted_by == @before.promoted_by
+    and record.version
+      == @before.version + (if record.baseline == @before.baseline { 0 } else { 1 })
+    and every name: FieldName {
+      if @before.fields.get(name) != @before.baseline.get(name) and not @is_open(name) {
+        record.baseline.get(name) == @before.fields.get(name) and record.settled.has(name)
+      } else {
+        record.baseline.get(name) == @before.baseline.get(name)
+          and record.settled.has(name) == @before.settled.has(name)
+      }
+    }
+}
+
 // Returns the live record as copying back leaves it, or none if there's nothing to settle.
 pub fn Step.settled(self) -> Live? {
+  claim @is_settled_in(result else @before)
+  claim if result is some(record) { record.version > @before.version }
+
   comparison = @comparison()
-  names = Set.of(comparison.differing().filter(name => comparison.settles(name, @choices)))
+  names = comparison.differing().filter(name => comparison.settles(name, @choices))
   if names.is_empty() { return none }
 
+  baseline =
+    merge.mixed(@before.baseline, @before.fields, name => comparison.settles(name, @choices))
+  prove baseline.get(names[0]) != @before.baseline.get(names[0])
   Live {
     ..@before,
     version: @before.version + 1,
-    baseline: merge.mixed(@before.baseline, @before.fields, name => names.has(name)),
-    settled: @before.settled.union(names),
+    baseline,
+    settled: @before.settled.union(Set.of(names)),
   }
 }
 
@@ -232,6 +269,15 @@ pub fn Step.undone(self, current: Live) -> Live? {
       now = current.fields.get(name)
       if now != current.baseline.get(name) and undone.fields.get(name) == now {
         undone.baseline.get(name) != now
+      }
+    }
+  }
+
+  // A settled value that stays is still settled.
+  claim if result is some(undone) {
+    every name: FieldName {
+      if current.is_settled(name) and undone.fields.get(name) == current.fields.get(name) {
+        undone.is_settled(name)
       }
     }
   }

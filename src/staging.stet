@@ -40,7 +40,7 @@ fn show_copy(_: Editor, request: Request, id: LiveId) -> RecordView<StagingId> {
   })
 }
 
-fn check_links(state: State, fields: Fields<StagingId>) {
+pub fn check_links(state: State, fields: Fields<StagingId>) {
   refusal.if_any(content.links_in(fields).filter(id => not state.staging.has(id)), :broken_link)
 }
 
