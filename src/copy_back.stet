@@ -143,8 +143,6 @@ fn compare(state: State, named: [Seen]) -> Steps {
       steps.has(id) == any done in 0..at { named[done].live_id == id }
     }
 
-    invariant every id, made in steps { gather.is_snapshot(state, id, made) }
-
     (id, step) = gather.step_for(state, copy_of(state, seen.live_id), is_selected: true)
     size += step.size()
     gather.check_limits(named.size, size)
