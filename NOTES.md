@@ -2,7 +2,8 @@
 
 ## Open questions about the spec
 
-None.
+- **Where do a plan's limits come among a copy-back's refusals?** The ticket doesn't say. Taken as
+  after `stale` and before `no_such_conflict`, so that a request over them isn't compared in full.
 
 ## Rules that must always hold
 

@@ -2,7 +2,8 @@
 
 An HTTP service that promotes selected pages, forms and menus from a site's staging copy to
 production. It brings along the missing records that they link to, and preserves the emergency edits
-that were made in production. NOTES.md has the finer rules.
+that were made in production. It lists what differs, and a publisher can copy those edits back to
+staging. NOTES.md has the finer rules.
 
 ## Running it
 
@@ -52,6 +53,12 @@ Staging and production are kept in memory, whose limit is `STET_MEMORY`. A reque
 for the plan that it's working on. `256M` is ample for a 3 MB site. Use `512M` or more if your plans
 come near the limit on size: with 256 MB, such a plan can run out of memory if it has very many
 fields, or if it follows others within seconds, while the store is still writing those out.
+
+A live record also keeps the name of each field that was settled by copying back, even a removed one,
+until a plan promotes that field. Plans hold those names too, and they don't count toward any size.
+
+**Copy the stopped server's `DATA` before you upgrade** from a release without copying back, since
+that release refuses the data that this one saves.
 
 **If your data is from a release that kept plans in memory,** the first start moves them to disk.
 Give that start as much memory as the old release needed. Copy the stopped server's `DATA` first,
@@ -134,8 +141,18 @@ production, and an **admin** can also manage members.
   link would break, or a live record has a later edit in the way. An edit is in the way if its
   record would be removed, or if it gave a third value to a field that the plan changed. Otherwise
   each field that still has the plan's value goes back, and so does its baseline if the plan moved
-  that. Later edits stay, and each emergency edit that stays is still known as one. A record that's
-  down stays down, and every other record is left alone.
+  that, unless it's a settled value that doesn't change. That stays settled. Later edits stay, and
+  each emergency edit that stays is still known as one. A record that's down stays down, and every
+  other record is left alone.
+- **Copying back.** It goes ahead only if each named record is live, at both of the given versions.
+  Visitors see no change. In those records, staging gets production's value for each field that only
+  production changed, or whose conflict production won, and keeps all its others. So an unpromoted
+  change is lost only if production was chosen for it. Each field that production changed is settled,
+  unless it's a conflict with no choice, and no other baseline moves. A version rises by one just if
+  there's a change on that side, and every other record is left alone. That it isn't refused without
+  cause is only tested, as are its limits, its reply, and that a field's last choice is the one used.
+- **Differing.** A field is found to differ exactly when its three values aren't all equal. The rest
+  of `GET /differences` is only tested, including its order and which records it lists.
 
 These proofs stop at the routes. That a route calls them with the right plan, saves the steps and
 choices that it's given, and sends the right reply is only tested. So are a refusal's code and the
@@ -154,24 +171,28 @@ records that it names. A proof says nothing about a call that panics, which save
 - Only a publisher changes production, or resolves, applies or reverses a plan.
 - Only the choices in a plan's step change.
 - A record goes live, or gets another baseline, only as it's made in production, as a plan that
-  compared it as it is now is applied, or as its latest plan is reversed.
+  compared it as it is now is applied, or as its latest plan is reversed. Apart from those, a
+  baseline moves only by being settled at the live value, with no change that visitors see.
 
 Text, labels and names are checked for pasted staging ids as they come in. Finding those is only
 tested, against a plain scan. An id counts only as it's issued: one in capitals, or escaped as in
 `stg%5F…`, is accepted and goes live as it is.
 
-**Only tested:** all the rest, including editing records, sizes, paging, and that a plan is applied
-whole or not at all.
+**Only tested:** all the rest, including editing records, sizes, paging, and that a plan or a
+copy-back is carried out whole or not at all.
 - src/histories.tests compares the server with a plain model over random histories, with every kind
   of value, deletions, records made in production and a separate choice for each conflict. It
-  compares both environments, what a plan shows, and each refusal's code and records.
+  compares both environments, the differences, what a plan shows, a copy-back's reply, and each
+  refusal's code and records.
 - src/main.tests races publishers against each other, crashes the server and fails its disk while it
-  prepares, discards, applies and reverses a plan, and tries each route as each role.
+  copies back or prepares, discards, applies and reverses a plan, and tries each route as each role.
 - src/upgrade.tests starts on data from a release that kept plans in memory, with crashes and disk
   faults, and compares each plan with that release's reply. It also goes on working with them.
 - test/past_plans.py gives the built server more plans, in each state, than its memory could hold.
 - test/largest.py runs the largest plans through the built server. Each request took about a second
   at most when it was last measured. It also checks that a link's cost doesn't grow with its
   target's size.
+- test/largest_copy_back.py lists and copies back the most that the limits allow. An emergency edit
+  waited 1.6 s at most when it was last measured, and didn't wait for a listing.
 
 The store and sign-in come from Stet's server library, and are trusted, by the proofs too.
