@@ -228,6 +228,11 @@ pub spec fn Step.is_undone_in(self, current: Live, undone: Live) -> Bool {
     and @are_fields_undone_in(current, undone)
 }
 
+// Copying back set the field's baseline, and production has that value.
+spec fn has_settled_value(record: Live, name: FieldName) -> Bool {
+  record.settled.has(name) and record.baseline.get(name) == record.fields.get(name)
+}
+
 // Each field goes back unless it has been edited since, and so does its baseline if the step moved
 // that. But a settled value that stays as it is keeps its baseline.
 spec fn Step.are_fields_undone_in(self, current: Live, undone: Live) -> Bool {
@@ -236,7 +241,8 @@ spec fn Step.are_fields_undone_in(self, current: Live, undone: Live) -> Bool {
   every name: FieldName {
     goes_back = current.fields.get(name) == @outcome(name)
     was_moved = @staged.get(name) != @before.baseline.get(name)
-    stays_settled = current.is_settled(name) and undone.fields.get(name) == current.fields.get(name)
+    stays_settled =
+      has_settled_value(current, name) and undone.fields.get(name) == current.fields.get(name)
     source = if goes_back and was_moved and not stays_settled { @before } else { current }
     undone.fields.get(name) == (if goes_back { @before } else { current }).fields.get(name)
       and undone.baseline.get(name) == source.baseline.get(name)
@@ -276,8 +282,8 @@ pub fn Step.undone(self, current: Live) -> Live? {
   // A settled value that stays is still settled.
   claim if result is some(undone) {
     every name: FieldName {
-      if current.is_settled(name) and undone.fields.get(name) == current.fields.get(name) {
-        undone.is_settled(name)
+      if has_settled_value(current, name) and undone.fields.get(name) == current.fields.get(name) {
+        has_settled_value(undone, name)
       }
     }
   }
