@@ -2,8 +2,10 @@
 
 ## Open questions about the spec
 
-- **Where do a plan's limits come among a copy-back's refusals?** The ticket doesn't say. Taken as
-  after `stale` and before `no_such_conflict`, so that a request over them isn't compared in full.
+- **Should a choice of `staging` carry over a newer emergency edit?** The ticket matches choices by
+  record and field alone. But nobody chose to overwrite an edit that came after the old plan, so that
+  would break rules 1 and 12. Taken as no: if production now has another value for the field, or the
+  record came back and was taken down again, the refreshed plan leaves that conflict open.
 
 ## Rules that must always hold
 
@@ -27,6 +29,8 @@
 12. An emergency edit is protected by rules 1 and 5 until a publisher settles it, which makes
     production's value the field's baseline. Rule 5 protects it afterward too.
 13. A copy-back is carried out whole or not at all, even if the server crashes or its disk fails.
+14. Refreshing a plan changes nothing in staging, in production or in the old plan.
+15. A refreshed plan lists just the records that preparing the same selection anew would.
 
 ## Other rules
 
@@ -72,6 +76,17 @@
 - A reversal leaves a record that has been taken down as down, with any edits made since the plan.
 - A reversal is refused if it would break a link: as `linked_to` if it would remove the link's
   target, and as `broken_link` if the target is already down.
+
+**Refreshing a plan**
+- A choice carries over if its record and field still have a conflict, whatever staging's value is
+  now, and even if the record is skipped. The others are dropped, and no later refresh of the new
+  plan brings them back.
+- A choice of `staging` carries over only if production has the value that the old plan showed, even
+  if that was changed and changed back. A choice of `production` doesn't depend on the value.
+- A choice to bring a record back carries over unless the record has been taken down again. A
+  reversal isn't a takedown. If a release without refreshing took the record down, any two changes to
+  it in production since the old plan count as one, since that release didn't save when it happened.
+- A refresh is refused with 404, and then as `already_applied`, `no_such_record` and `too_large`.
 
 **Differences and copying back**
 - The differences list each staging record that isn't live, or has a field whose baseline, staging
