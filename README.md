@@ -82,6 +82,7 @@ production, and an **admin** can also manage members.
 | `POST /production/records`, `PATCH`, `DELETE /production/records/:id` | publisher | Emergency edits, with the same bodies as in staging |
 | `GET`, `POST /plans` | editor | `{records}`, a list of staging ids |
 | `GET`, `DELETE /plans/:id` | editor | Only its maker or a publisher may discard a plan |
+| `POST /plans/:id/refresh` | publisher | No body. Prepares a new plan of the same selection |
 | `POST /plans/:id/resolve` | publisher | `{resolutions: [{record, field, choice}]}`, where `choice` is `staging` or `production` |
 | `POST /plans/:id/apply`, `POST /plans/:id/reverse` | publisher | No body |
 | `GET /differences` | editor | Lists what differs. `?side=` is `staging` or `production` |

@@ -87,9 +87,11 @@ pub fn changes(reply: Reply) -> List<Text> {
 }
 
 // Prepares a plan, and returns its path.
-pub fn prepare(client: TestClient, ids: [Text]) -> Text {
-  "/plans/{plan_for(client, ids).text_at("id")}"
-}
+pub fn prepare(client: TestClient, ids: [Text]) -> Text { plan_path(plan_for(client, ids)) }
+
+pub fn refresh(client: TestClient, plan: Str) -> Reply { client.post("{plan}/refresh", "") }
+
+pub fn plan_path(plan: Reply) -> Text { "/plans/{plan.text_at("id")}" }
 
 pub fn apply(client: TestClient, plan: Str) -> Reply { client.post("{plan}/apply", "") }
 

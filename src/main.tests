@@ -194,6 +194,7 @@ fn set_up_team(name: Str) -> Customer {
   for side in ["staging", "production"] { _ = choose(pat, resolved, page, "title", side) }
   keep = json.object().put("record", page).put("field", "title").put("choice", "production")
   _ = pat.post("{resolved}/resolve?version=3", field("resolutions", "[{keep.finish()}]"))
+  _ = helpers.refresh(pat, resolved)
   _ = pat.post("{prepare(ed, [stage(ed, `{}`)])}/apply?version=1", "")
   _ = ed.delete(path_of(stage(ed, `{}`)))
   _ = pat.delete("{path_of(add_live(pat, `{}`).0)}?version=1")

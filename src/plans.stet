@@ -6,10 +6,11 @@ import server/saved_state { Tx }
 import server/verbs { Verbs }
 import ./content { LiveId, StagingId }
 import ./gather
-import ./plan { Plan, Resolution, Stamp }
+import ./plan { Plan, Resolution, Stamp, Steps }
 import ./plan_view { PlanView, Summary }
 import ./promotion
 import ./records { Expected, Paging }
+import ./refreshing
 import ./refusal
 import ./roles { Editor, Publisher, Role }
 import ./state { database, State }
@@ -22,6 +23,7 @@ pub fn add_routes(edit router: http.Router<Text>) {
     group.read("GET /plans/:id", show)
     group.write("POST /plans", prepare)
     group.write("DELETE /plans/:id", discard)
+    group.write("POST /plans/:id/refresh", refresh)
     group.write("POST /plans/:id/resolve", resolve)
     group.write("POST /plans/:id/apply", apply)
     group.write("POST /plans/:id/reverse", reverse_plan)
@@ -54,13 +56,14 @@ data NewPlan is Json { records: Selection }
 fn prepare(caller: Editor, request: Request, new: NewPlan) -> Response {
   database.write(request, caller, (state, tx) => {
     id = tx.new_id()
-    state.plans.insert(id, Plan { prepared: stamp(tx) })
-    for live_id, step in gather.steps_for(state, new.records) {
-      state.steps.insert((id, live_id), step)
-    }
-
+    add(edit state, id, stamp(tx), gather.steps_for(state, new.records))
     Created(plan_view.of(state, id)).respond()
   })
+}
+
+fn add(edit state: State, id: Str, take prepared: Stamp, steps: Steps) {
+  state.plans.insert(id, Plan { prepared })
+  for live_id, step in steps { state.steps.insert((id, live_id), step) }
 }
 
 fn unapplied(state: State, id: Str) -> Plan {
@@ -70,6 +73,16 @@ fn unapplied(state: State, id: Str) -> Plan {
   }
 
   header
+}
+
+fn refresh(publisher: Publisher, request: Request, id: Str) -> Response {
+  database.write(request, publisher.caller, (state, tx) => {
+    _ = unapplied(state, id)
+    steps = refreshing.steps_for(state, state.steps_of(id))
+    new_id = tx.new_id()
+    add(edit state, new_id, stamp(tx), steps)
+    Created(plan_view.of(state, new_id)).respond()
+  })
 }
 
 fn discard(caller: Editor, request: Request, id: Str) -> Response {
