@@ -1,8 +1,8 @@
 import json
-import server/scenarios
+import server/scenarios { Reply, TestClient, kill, start }
 import ./helpers {
   add_live, add_member, apply, column, expect_refusal, field, link, path_of, plan_path, prepare,
-  promote, promoted_page, refresh, set, stage, undo, with_server,
+  choose, fields_of, live_id, promote, promoted_page, refresh, set, stage, undo, with_server,
 }
 
 with scenarios
@@ -68,5 +68,135 @@ test "a selection that has outgrown a plan is refused, unless one of its records
     expect pat.delete(path_of(small)).status() == 204
     expect_refusal(refresh(pat, plan), "no_such_record", [small])
     expect pat.get("/plans").int_at("plans.size") == 2
+  })
+}
+
+// Promotes a page whose title is then "Welcome" in staging and "Hello" in production.
+fn page_in_conflict(publisher: TestClient) -> (Text, Text) {
+  (page, staged) = promoted_page(publisher, `{"title":"Hi"}`)
+  set(publisher, staged, `{"title":"Welcome"}`)
+  set(publisher, page, `{"title":"Hello"}`)
+  (page, staged)
+}
+
+fn expect_one_conflict(plan: Reply, record: Str, name: Str?) {
+  var conflict = json.object().put("record", record)
+  if name is some(named) { conflict = conflict.put("field", named) }
+  expect plan.json_at("conflicts") == "[{conflict.finish()}]"
+}
+
+test "a stale plan is refreshed with its choices, and then applied and reversed" {
+  with_server(() => {
+    pat = add_member("pat", :publisher)
+    ((a, staged_a), (b, staged_b)) = (page_in_conflict(pat), page_in_conflict(pat))
+    plan = prepare(pat, [staged_a, staged_b])
+    _ = choose(pat, plan, a, "title", "staging")
+    _ = choose(pat, plan, b, "title", "production")
+    set(pat, staged_b, `{"note":"New"}`)
+    expect_refusal(apply(pat, plan), "stale", [staged_b])
+
+    untouched = [plan, "/staging/records", "/production/records"]
+    before = untouched.map(path => pat.get(path).body)
+    made = refresh(pat, plan)
+    expect made.status() == 201 and plan_path(made) != plan and made.int_at("version") == 1
+    expect made.json_at("stale") == "[]" and made.json_at("conflicts") == "[]"
+    expect column(made, "fields.0.choice") == ["staging", "production"]
+    expect untouched.map(path => pat.get(path).body) == before
+
+    kill()
+    start([])
+    expect apply(pat, plan_path(made)).status() == 200
+    expect fields_of(pat, a) == `{"title":"Welcome"}`
+    expect fields_of(pat, b) == `{"title":"Hello","note":"New"}`
+    expect undo(pat, plan_path(made)).status() == 200
+    for page in [a, b] { expect fields_of(pat, page) == `{"title":"Hello"}` }
+  })
+}
+
+test "a reworded field keeps its choice, and a new conflict is open" {
+  with_server(() => {
+    pat = add_member("pat", :publisher)
+    (page, staged) = promoted_page(pat, `{"title":"Hi","phone":"111"}`)
+    set(pat, staged, `{"title":"Welcom","phone":"222"}`)
+    set(pat, page, `{"title":"Hello"}`)
+    first = prepare(pat, [staged])
+    _ = choose(pat, first, page, "title", "staging")
+    set(pat, staged, `{"title":"Welcome"}`)
+    set(pat, page, `{"phone":"999"}`)
+
+    made = refresh(pat, first)
+    expect made.text_at("records.0.fields.0.choice") == "staging"
+    expect_one_conflict(made, page, "phone")
+    second = plan_path(made)
+    expect_refusal(apply(pat, second), "unresolved", [page])
+    _ = choose(pat, second, page, "phone", "production")
+    expect apply(pat, plan_path(refresh(pat, second))).status() == 200
+    expect fields_of(pat, page) == `{"title":"Welcome","phone":"999"}`
+  })
+}
+
+test "a choice whose conflict has gone is dropped" {
+  with_server(() => {
+    pat = add_member("pat", :publisher)
+    (page, staged) = page_in_conflict(pat)
+    plan = prepare(pat, [staged])
+    _ = choose(pat, plan, page, "title", "staging")
+    set(pat, staged, `{"title":"Hi"}`)
+
+    made = refresh(pat, plan)
+    expect column(made, "action") == ["unchanged"]
+    expect made.json_at("records.0.fields.0")
+      == `{"name":"title","change":"production_only","baseline":"Hi","staging":"Hi","production":"Hello"}`
+
+    set(pat, staged, `{"title":"Welcome"}`)
+    expect_one_conflict(refresh(pat, plan_path(made)), page, "title")
+  })
+}
+
+test "a later emergency edit isn't overwritten by an earlier choice" {
+  with_server(() => {
+    pat = add_member("pat", :publisher)
+    (page, staged) = page_in_conflict(pat)
+    (overwriting, keeping) = (prepare(pat, [staged]), prepare(pat, [staged]))
+    _ = choose(pat, overwriting, page, "title", "staging")
+    _ = choose(pat, keeping, page, "title", "production")
+    set(pat, page, field("title", each(`"Recall"`, "null")))
+    edited = fields_of(pat, page)
+
+    made = refresh(pat, overwriting)
+    expect_one_conflict(made, page, "title")
+    expect_refusal(apply(pat, plan_path(made)), "unresolved", [page])
+    expect apply(pat, plan_path(refresh(pat, keeping))).status() == 200
+    expect fields_of(pat, page) == edited
+  })
+}
+
+test "a choice of staging still holds if production's value was changed and changed back" {
+  with_server(() => {
+    pat = add_member("pat", :publisher)
+    (page, staged) = page_in_conflict(pat)
+    plan = prepare(pat, [staged])
+    _ = choose(pat, plan, page, "title", "staging")
+    for title in [`"Recall"`, `"Hello"`] { set(pat, page, field("title", title)) }
+    expect apply(pat, plan_path(refresh(pat, plan))).status() == 200
+    expect fields_of(pat, page) == `{"title":"Welcome"}`
+  })
+}
+
+test "a draft that a carried choice skips is still listed, so the choice can be changed" {
+  with_server(() => {
+    pat = add_member("pat", :publisher)
+    (page, staged) = page_in_conflict(pat)
+    offer = stage(pat, `{}`)
+    set(pat, staged, field("title", link(offer)))
+    plan = prepare(pat, [staged])
+    _ = choose(pat, plan, page, "title", "production")
+
+    made = refresh(pat, plan)
+    expect column(made, "staging_id") == [staged, offer]
+    expect column(made, "action") == ["unchanged", "skip"]
+    _ = choose(pat, plan_path(made), page, "title", "staging")
+    expect apply(pat, plan_path(made)).status() == 200
+    expect fields_of(pat, page) == field("title", link(live_id(pat, offer)))
   })
 }
