@@ -57,8 +57,8 @@ fields, or if it follows others within seconds, while the store is still writing
 A live record also keeps the name of each field that was settled by copying back, even a removed one,
 until a plan promotes that field. Plans hold those names too, and they don't count toward any size.
 
-**Copy the stopped server's `DATA` before you upgrade** from a release without copying back, since
-that release refuses the data that this one saves.
+**Copy the stopped server's `DATA` before you upgrade** from a release without refreshing, since
+that release may refuse the data that this one saves.
 
 **If your data is from a release that kept plans in memory,** the first start moves them to disk.
 Give that start as much memory as the old release needed. Copy the stopped server's `DATA` first,

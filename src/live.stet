@@ -18,6 +18,7 @@ pub data Live {
   baseline: Fields<LiveId>,
   promoted_by: Text? = none,        // The latest plan that wrote it, and hasn't been reversed.
   settled: Set<FieldName> = Set(),  // The fields whose baselines were set by copying back.
+  takedown_version: Int? = none,    // The version that its latest takedown gave it.
 }
 
 // Stands for a record that has no row yet. Against an empty baseline, all of its fields are new.
@@ -30,4 +31,10 @@ pub fn Live.is_published(self) -> Bool { @status is :published }
 // A publisher settled the field at the value that it has now.
 pub fn Live.is_settled(self, name: FieldName) -> Bool {
   @settled.has(name) and @fields.get(name) == @baseline.get(name)
+}
+
+// Says whether a record that was down at that version has come back and been taken down again.
+// Earlier releases didn't save a takedown's version, but coming back and going down take one each.
+pub fn Live.was_taken_down_again(self, since: Int) -> Bool {
+  if @takedown_version is some(latest) { latest > since } else { @version - since >= 2 }
 }

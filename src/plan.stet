@@ -308,6 +308,7 @@ pub fn Step.undone(self, current: Live) -> Live? {
     settled: current.settled
       .filter(name => not @restores_baseline(name, applied, current))
       .union(@before.settled.filter(name => @restores_baseline(name, applied, current))),
+    takedown_version: current.takedown_version,
   }
 }
 

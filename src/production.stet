@@ -107,7 +107,9 @@ fn take_down(publisher: Publisher, request: Request, id: LiveId, expected: Expec
   database.write(request, publisher.caller, (state, _) => {
     record = published(state, id)
     expected.check(record.version)
-    state.production.put(id, Live { ..record, version: record.version + 1, status: :taken_down })
+    version = record.version + 1
+    down = Live { ..record, version, status: :taken_down, takedown_version: version }
+    state.production.put(id, down)
     check_links(state, [id])
     http.empty(204)
   })

@@ -26,4 +26,9 @@ fn carry_choices(earlier: Step, edit step: Step) {
       _ = step.choose(name, side)
     }
   }
+
+  side = earlier.takedown_choice else return
+  if side is :production or not step.before.was_taken_down_again(since: earlier.before.version) {
+    _ = step.choose(none, side)
+  }
 }

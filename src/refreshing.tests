@@ -4,6 +4,7 @@ import ./helpers {
   add_live, add_member, apply, column, expect_refusal, field, link, path_of, plan_path, prepare,
   choose, fields_of, live_id, promote, promoted_page, refresh, set, stage, undo, with_server,
 }
+import ./live { Live }
 
 with scenarios
 
@@ -200,3 +201,76 @@ test "a draft that a carried choice skips is still listed, so the choice can be 
     expect fields_of(pat, page) == field("title", link(live_id(pat, offer)))
   })
 }
+
+fn take_down(publisher: TestClient, id: Str) {
+  expect publisher.delete(path_of(id)).status() == 204
+}
+
+// Prepares a plan of a record that's down, with a choice for that, and returns its path.
+fn plan_choosing(publisher: TestClient, staged: Text, side: Str) -> Text {
+  plan = prepare(publisher, [staged])
+  expect choose(publisher, plan, live_id(publisher, staged), none, side).status() == 200
+  plan
+}
+
+test "the choice for a record that was taken down carries over" {
+  with_server(() => {
+    pat = add_member("pat", :publisher)
+    ((a, staged_a), (b, staged_b)) = (promoted_page(pat, `{}`), promoted_page(pat, `{}`))
+    for page in [a, b] { take_down(pat, page) }
+    plan = prepare(pat, [staged_a, staged_b])
+    _ = choose(pat, plan, a, none, "staging")
+    _ = choose(pat, plan, b, none, "production")
+    set(pat, staged_a, `{"title":"Back"}`)
+
+    made = refresh(pat, plan)
+    expect made.json_at("conflicts") == "[]" and column(made, "action") == ["restore", "skip"]
+    expect apply(pat, plan_path(made)).status() == 200
+    expect fields_of(pat, a) == `{"title":"Back"}` and pat.get(path_of(b)).status() == 404
+  })
+}
+
+test "a later takedown isn't undone by an earlier choice" {
+  with_server(() => {
+    pat = add_member("pat", :publisher)
+    (page, staged) = promoted_page(pat, `{}`)
+    take_down(pat, page)
+    (restoring, keeping) =
+      (plan_choosing(pat, staged, "staging"), plan_choosing(pat, staged, "production"))
+    other = plan_choosing(pat, staged, "staging")
+    expect apply(pat, other).status() == 200
+    expect not refresh(pat, keeping).contains("takedown_choice")
+
+    take_down(pat, page)
+    if each(false, true) { expect undo(pat, other).status() == 200 }
+    made = refresh(pat, restoring)
+    expect_one_conflict(made, page, none)
+    expect_refusal(apply(pat, plan_path(made)), "unresolved", [page])
+    expect column(refresh(pat, keeping), "takedown_choice") == ["production"]
+  })
+}
+
+test "reversals don't spoil a choice to bring a record back" {
+  with_server(() => {
+    pat = add_member("pat", :publisher)
+    staged = stage(pat, `{"a":1}`)
+    first = promote(pat, [staged])
+    set(pat, staged, `{"a":2}`)
+    second = promote(pat, [staged])
+    take_down(pat, live_id(pat, staged))
+    (plan, other) = (plan_choosing(pat, staged, "staging"), plan_choosing(pat, staged, "staging"))
+    expect apply(pat, other).status() == 200
+
+    for reversed in [other, second, first] {
+      expect undo(pat, reversed).status() == 200
+      expect column(refresh(pat, plan), "takedown_choice") == ["staging"]
+    }
+  })
+}
+
+// Says whether a record that an earlier release took down, at version 2, has gone down again.
+fn old_record_went_down_again(version: Int) -> Bool {
+  Live { ..live.never_published(:page), version, status: :taken_down }.was_taken_down_again(2)
+}
+
+expect [2, 3, 4].map(version => old_record_went_down_again(version)) == [false, false, true]
