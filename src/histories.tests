@@ -9,7 +9,7 @@ import ./model {
 
 with scenarios
 
-const history_size = 170
+const history_size = 220
 const max_records = 10  // so that a position is one digit
 
 fn pick<T: Copy>(edit rng: Rng, items: [T]) -> T { items[rng.below(items.size)] }
@@ -85,6 +85,27 @@ fn any_copy_back(edit rng: Rng, site: Site, live: [Int]) -> Move {
   :copy_back(named, if has_choices { any_choices(edit rng, site, conflicts) } else { [] })
 }
 
+// Mostly picks a plan that's waiting with choices, or one that's gone.
+fn any_refresh(edit rng: Rng, site: Site) -> Move {
+  numbers = List.filled_by(site.plans.size, number => number)
+  likely = numbers.filter(number => {
+    plan = site.plans[number]
+    plan.status == "discarded" or (plan.status == "prepared" and not plan.choices.is_empty())
+  })
+
+  :refresh(pick(edit rng, if likely.is_empty() or rng.below(6) == 0 { numbers } else { likely }))
+}
+
+// Returns a place in a live record for which a waiting plan chose staging, so that an emergency
+// edit there comes after the choice.
+fn any_overruled(edit rng: Rng, site: Site, live: [Int]) -> Conflict? {
+  overruled = site.plans
+    .filter(plan => plan.status == "prepared")
+    .flat_map(plan => plan.choices.filter((_, side) => side is :staging).keys())
+    .filter(conflict => live.has(conflict.record))
+  if overruled.is_empty() { none } else { pick(edit rng, overruled) }
+}
+
 fn any_move(edit rng: Rng, site: Site) -> Move {
   kind = pick<Text>(edit rng, ["page", "form", "menu"])
   if site.records.size < 3 { return :add_draft(kind, Map()) }
@@ -95,7 +116,7 @@ fn any_move(edit rng: Rng, site: Site) -> Move {
   name = pick(edit rng, field_names)
   has_room = site.records.size < max_records and drafts.size < 5
   recent = site.plans.size - 1 - rng.below(4)
-  match rng.below(45) {
+  match rng.below(54) {
     0 if has_room => :add_draft(kind, any_row(edit rng, site, drafts))
     1 if has_room => :add_live(kind, any_row(edit rng, site, live))
     2 | 3 => :delete_draft(draft)
@@ -108,6 +129,11 @@ fn any_move(edit rng: Rng, site: Site) -> Move {
     28 | 29 if recent >= 0 => :apply(recent)
     30..=34 if recent >= 0 => :undo(recent)
     40..=44 => any_copy_back(edit rng, site, live)
+    45..=49 if recent >= 0 => any_refresh(edit rng, site)
+    50..=53 if any_overruled(edit rng, site, live) is some(Conflict { record, field: place }) => {
+      edited = place else return :take_down(record)
+      :hotfix(record, edited, any_cell(edit rng, site, live))
+    }
     else => :prepare([draft, any_position(edit rng, site, drafts)])
   }
 }
@@ -128,7 +154,8 @@ fn history(seed: u32) -> List<(Move, Refusal?, Site)> {
   var rng = random.new(seed), site = Site {}, moves = List<(Move, Refusal?, Site)>()
   for _ in 0..history_size {
     // Most plans are seen through at once, and the others after more has happened.
-    is_pressing = moves.last() is some((:prepare(_) | :resolve(_, _), none, _)) and rng.below(6) > 0
+    is_pressing = moves.last() is some((:prepare(_) | :refresh(_) | :resolve(_, _), none, _))
+      and rng.below(6) > 0
     move = if is_pressing { next_for_plan(edit rng, site) } else { any_move(edit rng, site) }
     refusal = site.make(move)
     moves.push((move, refusal, site))
@@ -176,9 +203,8 @@ fn Server.patch(self, ids: [Text], at: Int, name: Str, cell: Cell?) -> Reply {
   helpers.patch(@client, ids[at], field(name, with_ids(cell, ids)))
 }
 
-fn Server.prepare(edit self, selected: [Int]) -> Reply {
-  reply = plan_for(@client, selected.map(at => @staging_ids[at]))
-  if reply.status() == 201 { @plans.push("/plans/{reply.text_at("id")}") }
+fn Server.keep_plan(edit self, take reply: Reply) -> Reply {
+  if reply.status() == 201 { @plans.push(helpers.plan_path(reply)) }
   reply
 }
 
@@ -211,7 +237,8 @@ fn Server.make(edit self, move: Move) -> (Reply, Int) {
     :add_live(kind, fields) => (@add(true, kind, fields), 201)
     :hotfix(at, name, cell) => (@patch(@live_ids, at, name, cell), 200)
     :take_down(at) => (@client.delete(path_of(@live_ids[at])), 204)
-    :prepare(selected) => (@prepare(selected), 201)
+    :prepare(selected) => (@keep_plan(plan_for(@client, selected.map(at => @staging_ids[at]))), 201)
+    :refresh(number) => (@keep_plan(helpers.refresh(@client, @plans[number])), 201)
     :resolve(number, choices) => (@resolve(number, choices), 200)
     :discard(number) => (@client.delete(@plans[number]), 204)
     :apply(number) => (helpers.apply(@client, @plans[number]), 200)
@@ -243,7 +270,7 @@ fn Server.listed(self, environment: Str, ids: [Text]) -> List<Listed> {
 fn Server.expect_records(self, site: Site) {
   var drafts = List<Listed>(), live = List<Listed>()
   for id, record in site.records {
-    model.Record { kind, staging, production } = record
+    model.Record { kind, staging, production, .. } = record
     if not staging.is_deleted {
       drafts.push(Listed { id, version: staging.version, kind, fields: staging.fields })
     }
@@ -311,7 +338,7 @@ fn compare(seed: u32) {
         server.expect_refusal(reply, expected)
       } else {
         expect reply.status() == status
-        if move is :prepare(_) {
+        if move is :prepare(_) | :refresh(_) {
           server.expect_plan(reply, site, site.plans[site.plans.size - 1])
         }
 
@@ -399,5 +426,45 @@ test "the fixed histories copy back each kind of change, and reach each of its 4
   expect reached.keys().sorted() == [
     "chose production", "chose staging", "conflict", "no_such_conflict", "no_such_record",
     "production_only", "same_in_both", "staging_only", "stale",
+  ]
+}
+
+test "the fixed histories carry and drop each kind of choice, and reach a refresh's refusals" {
+  set_time_limit(2m)
+  var reached = Set<Text>()
+  for seed in 0..fixed_seeds {
+    for (move, refusal, site) in history(seed) {
+      :refresh(number) = move else continue
+      if refusal is some(made) {
+        reached.add(made.code)
+        continue
+      }
+
+      refreshed = site.plans[site.plans.size - 1]
+      for conflict, side in site.plans[number].choices {
+        kind = if conflict.field is none { "takedown" } else { "field" }
+        if refreshed.choices.has(conflict) {
+          reached.add("{kind} keeps {side.name}")
+        } else if refreshed.conflicts().has(conflict) {
+          reached.add("{kind} asks again")
+        } else {
+          reached.add("{kind} has gone")
+        }
+      }
+    }
+  }
+
+  expect reached.keys().sorted() == [
+    "already_applied",
+    "field asks again",
+    "field has gone",
+    "field keeps production",
+    "field keeps staging",
+    "no_such_record",
+    "not_found",
+    "takedown asks again",
+    "takedown has gone",
+    "takedown keeps production",
+    "takedown keeps staging",
   ]
 }

@@ -26,7 +26,7 @@ pub data Production {
   settled: Set<Text> = Set(),  // the fields whose baselines came from copying back
 }
 
-pub data Record { kind: Text, staging: Staging, production: Production = Production {} }
+pub data Record { kind: Text, staging: Staging, production: Production = Production {}, takedowns: Int = 0 }
 
 // With no field, the conflict is that the record was taken down.
 pub data Conflict is Json { record: Int, field: Text? }
@@ -63,6 +63,7 @@ pub type Move =
   | hotfix(at: Int, name: Text, cell: Cell?)
   | take_down(Int)
   | prepare(List<Int>)
+  | refresh(Int)
   | resolve(number: Int, choices: List<Choice>)
   | discard(Int)
   | apply(Int)
@@ -140,11 +141,14 @@ fn Site.change(edit self, move: Move) {
         is_live: false,
         was_taken_down: true,
       }
+
+      @records[at].takedowns += 1
     }
     :prepare(selected) => {
       refuse_any("no_such_record", staged: selected.filter(at => @records[at].staging.is_deleted))
       @plans.push(Plan { selected, seen: @records })
     }
+    :refresh(number) => @refresh(number)
     :resolve(number, choices) => @plans[number].resolve(choices)
     :discard(number) => {
       @plans[number].check_is_waiting()
@@ -270,6 +274,25 @@ fn Plan.resolve(edit self, choices: [Choice]) {
   )
   for Choice { conflict, side } in choices { @choices[conflict] = side }
   if @choices != earlier { @version += 1 }
+}
+
+// Production has what it had when the plan was prepared, in the place of this conflict.
+fn Site.has_same_edit(self, plan: Plan, conflict: Conflict) -> Bool {
+  (was, now) = (plan.seen[conflict.record], @records[conflict.record])
+  name = conflict.field else return was.takedowns == now.takedowns
+  was.production.fields.get(name) == now.production.fields.get(name)
+}
+
+fn Site.refresh(edit self, number: Int) {
+  earlier = copy @plans[number]
+  earlier.check_is_waiting()
+  @change(:prepare(earlier.selected))
+
+  latest = @plans.size - 1
+  conflicts = @plans[latest].conflicts()
+  @plans[latest].choices = earlier.choices.filter((conflict, side) => {
+    conflicts.has(conflict) and (side is :production or @has_same_edit(earlier, conflict))
+  })
 }
 
 // What a publisher is shown of one of a plan's records.
@@ -435,7 +458,7 @@ pub data Difference is Json {
 pub fn Site.differences(self, side: Side?) -> List<Difference> {
   var found = List<Difference>()
   for at, record in @records {
-    Record { kind, staging, production } = record
+    Record { kind, staging, production, .. } = record
     fields =
       field_names.map(name => record.shown(name, none)).filter(field => field.change != "unchanged")
     if staging.is_deleted or (production.is_live and fields.is_empty()) { continue }
