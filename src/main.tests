@@ -7,7 +7,7 @@ import server/scenarios { TestClient, kill, start }
 import ./helpers {
   add_live, add_member, apply, fields_of, live_count, prepare, promote, set, signed_in, choose,
   field, link, live_id, patch, path_of, plan_for, stage, undo, with_server, copy_back_at, seen_now,
-  version_of,
+  version_of, plan_path, refresh,
 }
 
 with scenarios
@@ -18,6 +18,16 @@ fn stage_circle(client: TestClient) -> (Text, Text) {
   second = stage(client, field("next", link(first)))
   set(client, first, field("next", link(second)))
   (first, second)
+}
+
+// Prepares a plan in which staging wins a conflict, and returns its page's live id and its path.
+fn plan_that_overwrites(publisher: TestClient) -> (Text, Text) {
+  (page, staged) = add_live(publisher, `{"a":1}`)
+  set(publisher, staged, `{"a":2}`)
+  set(publisher, page, `{"a":3}`)
+  plan = prepare(publisher, [staged])
+  _ = choose(publisher, plan, page, "a", "staging")
+  (page, plan)
 }
 
 test "when publishers apply overlapping plans at once, only one gets through" {
@@ -64,6 +74,36 @@ test "a choice that races with applying a plan is either refused or stops it" {
     }))
 
     expect statuses.sorted() == [200, 409] and fields_of(pat, page) == `{"a":3}`
+  })
+}
+
+test "an emergency edit that races with refreshing and applying a plan is never lost" {
+  with_server(() => {
+    (pat, sam) = (add_member("pat", :publisher), add_member("sam", :publisher))
+    (page, plan) = plan_that_overwrites(pat)
+    statuses = simulate(only: [], () => tasks.map_index(3, i => {
+      if i == 0 { return patch(sam, page, `{"a":4}`).status() }
+      apply(pat, plan_path(refresh(pat, plan))).status()
+    }))
+
+    expect statuses[0] == 200 and fields_of(pat, page) == `{"a":4}`
+    expect pat.get("/plans").int_at("plans.size") == 3
+  })
+}
+
+test "a plan that's refreshed as it's discarded gives all of its choices, or no plan" {
+  with_server(() => {
+    (pat, sam) = (add_member("pat", :publisher), add_member("sam", :publisher))
+    (_, plan) = plan_that_overwrites(pat)
+    replies = simulate(only: [], () => tasks.map_index(2, i => {
+      if i == 0 { sam.delete(plan) } else { refresh(pat, plan) }
+    }))
+
+    expect replies[0].status() == 204
+    expect (replies[1].status(), pat.get("/plans").int_at("plans.size")) is (201, 1) | (404, 0)
+    if replies[1].status() == 201 {
+      expect pat.get(plan_path(replies[1])).text_at("records.0.fields.0.choice") == "staging"
+    }
   })
 }
 
@@ -158,6 +198,21 @@ test "whatever fails, a plan is prepared and discarded along with all of its rec
   })
 }
 
+test "whatever fails, a plan is refreshed along with its choices, and only once for a key" {
+  with_server(() => {
+    pat = add_member("pat", :publisher)
+    (_, plan) = plan_that_overwrites(pat)
+    (before, refresher) = (pat.get(plan).body, pat.with_header("idempotency-key", "f"))
+    reply = simulate(() => refresh(refresher, plan))
+    if reply.end is :status(201) { expect pat.get(plan_path(reply)).body == reply.body }
+
+    // A client that got no reply tries again.
+    made = plan_path(refresh(refresher, plan))
+    expect pat.get(made).text_at("records.0.fields.0.choice") == "staging"
+    expect pat.get("/plans").int_at("plans.size") == 2 and pat.get(plan).body == before
+  })
+}
+
 test "whatever fails, records are copied back and settled together or not at all" {
   with_server(() => {
     pat = add_member("pat", :publisher)
@@ -194,7 +249,7 @@ fn set_up_team(name: Str) -> Customer {
   for side in ["staging", "production"] { _ = choose(pat, resolved, page, "title", side) }
   keep = json.object().put("record", page).put("field", "title").put("choice", "production")
   _ = pat.post("{resolved}/resolve?version=3", field("resolutions", "[{keep.finish()}]"))
-  _ = helpers.refresh(pat, resolved)
+  _ = refresh(pat, resolved)
   _ = pat.post("{prepare(ed, [stage(ed, `{}`)])}/apply?version=1", "")
   _ = ed.delete(path_of(stage(ed, `{}`)))
   _ = pat.delete("{path_of(add_live(pat, `{}`).0)}?version=1")

@@ -26,7 +26,12 @@ pub data Production {
   settled: Set<Text> = Set(),  // the fields whose baselines came from copying back
 }
 
-pub data Record { kind: Text, staging: Staging, production: Production = Production {}, takedowns: Int = 0 }
+pub data Record {
+  kind: Text,
+  staging: Staging,
+  production: Production = Production {},
+  takedowns: Int = 0,
+}
 
 // With no field, the conflict is that the record was taken down.
 pub data Conflict is Json { record: Int, field: Text? }

@@ -74,6 +74,17 @@ test "an old plan can be resolved or discarded" {
   })
 }
 
+test "an old plan is refreshed with its choice, and reads as it did" {
+  with_old_data(() => {
+    start([])
+    admin = signed_in("ann")
+    made = helpers.refresh(admin, old_plan(2))
+    for at in 0..5 { expect admin.get(old_plan(at)).body == old_reply(at) }
+    expect apply(admin, helpers.plan_path(made)).status() == 200
+    expect fields_of(admin, made.text_at("records.0.live_id")) == `{"price":300}`
+  })
+}
+
 test "an old emergency edit is listed and copied back, and the applied plans read as they did" {
   with_old_data(() => {
     start([])

@@ -22,6 +22,7 @@ def circle(server, count, fields_for):
     server.call("POST", "/plans", {"records": [pages[0]["id"], extra["id"]]}, 413)
 
     path = f"/plans/{plan['id']}"
+    assert server.timed("POST", f"{path}/refresh", status=201)["records"] == plan["records"]
     server.timed("GET", path)
     server.timed("POST", f"{path}/apply")
     server.kill()
@@ -74,10 +75,34 @@ def most_conflicts(server):
         batch = [dict(conflict, choice="staging") for conflict in conflicts[at : at + 10_000]]
         server.timed("POST", f"{path}/resolve", {"resolutions": batch})
 
+    refreshed = server.timed("POST", f"{path}/refresh", status=201)
+    assert (refreshed["conflicts"], refreshed["records"]) == ([], server.call("GET", path)["records"])
     server.timed("POST", f"{path}/apply")
     assert server.production() == {page["live_id"]: dict.fromkeys(names, 1) for page in pages}
     server.timed("POST", f"{path}/reverse")
     assert server.production() == before
+
+
+def most_resolved_records(server):
+    """A plan with a choice for each record goes stale, and is refreshed after a restart."""
+    pages = server.stage(MAX_RECORDS, phone="111")
+    server.promote(pages)
+    server.patch("staging", {page["id"]: {"phone": "222"} for page in pages})
+    server.patch("production", {page["live_id"]: {"phone": "999"} for page in pages})
+    path = server.prepare(pages)
+    choices = [{"record": page["live_id"], "field": "phone", "choice": "staging"} for page in pages]
+    server.call("POST", f"{path}/resolve", {"resolutions": choices})
+    server.patch("staging", {pages[0]["id"]: {"title": "New"}})
+
+    server.kill()
+    server.start()
+    plan = server.timed("POST", f"{path}/refresh", status=201)
+    assert (len(plan["records"]), plan["conflicts"]) == (MAX_RECORDS, [])
+    server.timed("POST", f"/plans/{plan['id']}/apply")
+    assert [fields["phone"] for fields in server.production().values()] == ["222"] * MAX_RECORDS
+
+    server.patch("staging", {pages[0]["id"]: {"form": {"link": server.stage(1)[0]["id"]}}})
+    assert server.call("POST", f"{path}/refresh", status=413)["error"] == "too_large"
 
 
 def link_costs(server, target_fields):
@@ -115,7 +140,10 @@ def largest_targets(server):
     assert not slower, slower
 
 
-for case in [most_records, most_links, largest_menus, largest_records, most_conflicts, largest_targets]:
+for case in [
+    most_records, most_links, largest_menus, largest_records, most_conflicts, most_resolved_records,
+    largest_targets,
+]:
     print(case.__name__, flush=True)
     with Server(case.__name__) as running:
         case(running)
