@@ -62,6 +62,17 @@ fn prepare(caller: Editor, request: Request, new: NewPlan) -> Response {
 }
 
 fn add(edit state: State, id: Str, take prepared: Stamp, steps: Steps) {
+  claim every live_id, step in steps { identical(state.steps.row((id, live_id)), some(step)) }
+
+  // Staging, production and the plans that were already there don't change.
+  claim identical(state, State { ..old state, plans: state.plans, steps: state.steps })
+  claim every other: Text, live_id: LiveId {
+    if (old state).plans.row(other) is not none {
+      identical(state.plans.row(other), (old state).plans.row(other))
+        and identical(state.steps.row((other, live_id)), (old state).steps.row((other, live_id)))
+    }
+  }
+
   state.plans.insert(id, Plan { prepared })
   for live_id, step in steps { state.steps.insert((id, live_id), step) }
 }

@@ -1,13 +1,79 @@
 // Makes the steps of a plan that's prepared again from an earlier one.
-import ./content { StagingId }
+import ./content { FieldName, LiveId, StagingId }
 import ./gather
+import ./merge { Side }
 import ./plan { Step, Steps }
 import ./state { State }
 
+// Production has the emergency edit that the earlier step showed. With no field, that's a takedown.
+// One whose version wasn't saved can't be new if the record has changed only once.
+spec fn has_same_edit(earlier: Step, step: Step, field: FieldName?) -> Bool {
+  (was, now) = (earlier.before, step.before)
+  name = field else return (now.takedown_version else (now.version - 1)) <= was.version
+  now.fields.get(name) == was.fields.get(name)
+}
+
+// The earlier choice, if there's still a conflict, and the choice loses no newer emergency edit.
+spec fn carried_choice(earlier: Step, step: Step, field: FieldName?) -> Side? {
+  holds = earlier.choice(field) == :production or has_same_edit(earlier, step, field)
+  if step.has_conflict(field) and holds { earlier.choice(field) } else { none }
+}
+
+spec fn has_no_choices(step: Step) -> Bool {
+  step.choices.is_empty() and step.takedown_choice is none
+}
+
+// The step is the fresh one, with just the choices that carry over from any earlier one.
+spec fn is_refreshed(earlier: Step?, fresh: Step?, step: Step?) -> Bool {
+  (some(was), some(made)) = (earlier, fresh) else return identical(step, fresh)
+  step is some(now)
+    and identical(now, Step { ..made, choices: now.choices, takedown_choice: now.takedown_choice })
+    and every field: FieldName? { now.choice(field) == carried_choice(was, made, field) }
+}
+
+// An emergency edit is overwritten only if a publisher was shown that value, and chose staging.
+spec fn loses_no_unseen_edit(earlier: Step?, step: Step) -> Bool {
+  opaque
+
+  every name: FieldName {
+    live = step.before.fields.get(name)
+    live == step.before.baseline.get(name)
+      or step.outcome(name) == live
+      or (earlier is some(was)
+        and was.before.fields.get(name) == live
+        and was.choices.get(name) == :staging)
+  }
+}
+
 pub fn steps_for(state: State, earlier: Steps) -> Steps {
+  claim if fails { gather.steps_for failed _ }
+  claim if succeeds {
+    fresh = gather.steps_for(state, selection_of(earlier))
+    every id: LiveId { is_refreshed(earlier.get(id), fresh.get(id), result.get(id)) }
+  }
+
+  claim if succeeds {
+    every id, step in result { loses_no_unseen_edit(earlier.get(id), step) }
+  }
+
   // Gathering comes first, so that a record is listed even if the choices skip it.
   var steps = gather.steps_for(state, selection_of(earlier))
+  spec fresh = steps
+  prove every id, step in fresh {
+    has_no_choices(step) and loses_no_unseen_edit(earlier.get(id), step)
+  }
+
   for id, was in earlier {
+    invariant every key: LiveId {
+      is_refreshed(
+        if _rest.has(key) { none } else { earlier.get(key) },
+        fresh.get(key),
+        steps.get(key),
+      )
+    }
+
+    invariant every key, step in steps { loses_no_unseen_edit(earlier.get(key), step) }
+
     if edit steps.get(id) is some(step) { carry_choices(was, edit step) }
   }
 
@@ -15,13 +81,26 @@ pub fn steps_for(state: State, earlier: Steps) -> Steps {
 }
 
 fn selection_of(steps: Steps) -> List<StagingId> {
+  claim every id: StagingId {
+    result.has(id) == any _, step in steps { step.is_selected and step.staging_id == id }
+  }
+
   steps.filter_map((_, step) => if step.is_selected { step.staging_id } else { none })
 }
 
 // A publisher who chose `staging` gave up the emergency edit that the plan showed them, and not a
 // later one. `choose` drops a choice whose conflict has gone.
 fn carry_choices(earlier: Step, edit step: Step) {
+  proved require has_no_choices(step)
+  claim is_refreshed(earlier, old step, step) and loses_no_unseen_edit(earlier, step)
+
   for name, side in earlier.choices {
+    invariant identical(step, Step { ..old step, choices: step.choices })
+    invariant every each: FieldName {
+      step.choice(each)
+        == if _rest.has(each) { none } else { carried_choice(earlier, old step, each) }
+    }
+
     if side is :production or step.before.fields.get(name) == earlier.before.fields.get(name) {
       _ = step.choose(name, side)
     }
