@@ -2,8 +2,9 @@
 
 An HTTP service that promotes selected pages, forms and menus from a site's staging copy to
 production. It brings along the missing records that they link to, and preserves the emergency edits
-that were made in production. It lists what differs, and a publisher can copy those edits back to
-staging. NOTES.md has the finer rules.
+that were made in production. A plan that has gone stale can be refreshed, and keeps its choices. The
+service also lists what differs, and a publisher can copy those edits back to staging. NOTES.md has
+the finer rules.
 
 ## Running it
 
@@ -50,9 +51,10 @@ Leave 1 GB of disk besides, for the store's journal and its reserve of up to 350
 is full, writes that add data get 507.
 
 Staging and production are kept in memory, whose limit is `STET_MEMORY`. A request also needs room
-for the plan that it's working on. `256M` is ample for a 3 MB site. Use `512M` or more if your plans
-come near the limit on size: with 256 MB, such a plan can run out of memory if it has very many
-fields, or if it follows others within seconds, while the store is still writing those out.
+for the plan that it's working on, and a refresh for both the old and the new. `256M` is ample for a
+3 MB site. Use `512M` or more if your plans come near the limit on size: with 256 MB, such a plan can
+run out of memory if it has very many fields, or if it follows others within seconds, while the store
+is still writing those out.
 
 A live record also keeps the name of each field that was settled by copying back, even a removed one,
 until a plan promotes that field. Plans hold those names too, and they don't count toward any size.
@@ -98,6 +100,11 @@ production, and an **admin** can also manage members.
   side would need is shown as `create` or `restore`. Each field that differs has its `baseline` (its
   value when last promoted or settled), `staging` and `production` values. A conflict with no `field`
   means that the record was taken down in production, and choosing `staging` brings it back.
+- **Refreshing** a plan that hasn't been applied makes a new one of its selected records as they are
+  now, and replies as `POST /plans` does. The old plan stays as it is. Its choices carry over by
+  record and field, wherever there's still a conflict. But a choice of `staging` doesn't cover a newer
+  emergency edit: if production has another value for the field, or the record was taken down again,
+  that conflict is open.
 - **The differences** are the staging `records` that aren't live, or have fields that differ. Each has
   its `staging_id`, `live_id`, `kind`, `status` (`new`, `live` or `taken_down`), `staging_version`,
   `live_version` if it's live, and those `fields`, sorted by name and shown as in a plan.
@@ -131,6 +138,13 @@ production, and an **admin** can also manage members.
   to, and so on, in circles too. It has no others. It holds each as it is in both environments, with
   nothing chosen. This relies on the store's index, which keeps two drafts from sharing a live id.
   Adding up a plan's size for its limit is only tested.
+- **Refreshing.** The new plan has just what gathering the old plan's selected records gives, apart
+  from the choices, and is refused only if gathering is. A choice carries over exactly when its
+  conflict is still there, and either it's `production`, or production has the same value or
+  takedown as before. There are no other choices. So it overwrites an emergency edit to a field only
+  if the old plan had that value, and staging was chosen. Saving it changes nothing in staging, in
+  production or in an earlier plan. A later takedown is known by the version that's saved with it.
+  Saving that, and keeping it through plans and reversals, is only tested.
 - **Showing.** Each of a plan's records is shown once, with the action that applying it would take,
   and the true values of each field that would change. Its open conflicts are just those without a
   choice, in the records that could go live.
@@ -182,11 +196,12 @@ tested, against a plain scan. An id counts only as it's issued: one in capitals,
 **Only tested:** all the rest, including editing records, sizes, paging, and that a plan or a
 copy-back is carried out whole or not at all.
 - src/histories.tests compares the server with a plain model over random histories, with every kind
-  of value, deletions, records made in production and a separate choice for each conflict. It
-  compares both environments, the differences, what a plan shows, a copy-back's reply, and each
-  refusal's code and records.
+  of value, deletions, records made in production, refreshed plans and a separate choice for each
+  conflict. It compares both environments, the differences, what a plan shows, a copy-back's reply,
+  and each refusal's code and records.
 - src/main.tests races publishers against each other, crashes the server and fails its disk while it
-  copies back or prepares, discards, applies and reverses a plan, and tries each route as each role.
+  copies back or prepares, refreshes, discards, applies and reverses a plan, and tries each route as
+  each role.
 - src/upgrade.tests starts on data from a release that kept plans in memory, with crashes and disk
   faults, and compares each plan with that release's reply. It also goes on working with them.
 - test/past_plans.py gives the built server more plans, in each state, than its memory could hold.
