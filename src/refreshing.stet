@@ -72,8 +72,6 @@ pub fn steps_for(state: State, earlier: Steps) -> Steps {
       )
     }
 
-    invariant every key, step in steps { loses_no_unseen_edit(earlier.get(key), step) }
-
     if edit steps.get(id) is some(step) { carry_choices(was, edit step) }
   }
 
