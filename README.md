@@ -144,7 +144,8 @@ production, and an **admin** can also manage members.
   takedown as before. There are no other choices. So it overwrites an emergency edit to a field only
   if the old plan had that value, and staging was chosen. Saving it changes nothing in staging, in
   production or in an earlier plan. A later takedown is known by the version that's saved with it.
-  Saving that, and keeping it through plans and reversals, is only tested.
+  Saving that, and keeping it through plans and reversals, is only tested. Where an earlier release
+  saved none, two changes to the record in production count as a later takedown.
 - **Showing.** Each of a plan's records is shown once, with the action that applying it would take,
   and the true values of each field that would change. Its open conflicts are just those without a
   choice, in the records that could go live.
