@@ -127,50 +127,62 @@ production, and an **admin** can also manage members.
 
 ## What's proved, and what isn't
 
+A field's *baseline* is its value when it was last promoted or settled. Below, a side has *changed* a
+field if its value differs from the baseline, and such a change in production is an *emergency edit*.
+The proofs compare values, so they can't see an edit that was made and then changed back.
+
 **Proved,** for every input of the functions that decide these things:
 - **Merging.** A field that staging hasn't changed keeps its production value, and one that only
   staging has changed gets staging's. A field is in conflict exactly when both changed it, to
-  different values. An emergency edit is overwritten only if staging changed the field too, and
+  different values. A plan overwrites an emergency edit only if staging changed the field too, and
   staging was chosen. Making a choice changes that one choice alone.
-- **Translating.** In either direction, each link leads to its own target's counterpart, with its
-  label and its place in a list, and all other content is the same.
-- **Gathering.** A plan has each selected record, each missing one in staging that those may link
-  to, and so on, in circles too. It has no others. It holds each as it is in both environments, with
-  nothing chosen. This relies on the store's index, which keeps two drafts from sharing a live id.
-  Adding up a plan's size for its limit is only tested.
-- **Refreshing.** The new plan has just what gathering the old plan's selected records gives, apart
-  from the choices, and is refused only if gathering is. A choice carries over exactly when its
-  conflict is still there, and either it's `production`, or production has the same value or
-  takedown as before. There are no other choices. So it overwrites an emergency edit to a field only
-  if the old plan had that value, and staging was chosen. Saving it changes nothing in staging, in
-  production or in an earlier plan. A later takedown is known by the version that's saved with it.
-  Saving that, and keeping it through plans and reversals, is only tested. Where an earlier release
-  saved none, two changes to the record in production count as a later takedown.
+- **Translating.** In either direction, each link leads to the same record in the other environment,
+  with its label and its place in a list. All other content is the same.
+- **Gathering.** A plan has each selected record, each staging record that those need and that isn't
+  live, and so on, in circles too. It has no others. It holds each as it is in both environments,
+  with nothing chosen. This relies on the store's index, which keeps two staging records from sharing
+  a live id. A plan's limits are only tested.
+- **Refreshing.** Apart from its choices, the new plan is just what preparing the same selection
+  would give. Saving it changes nothing in staging, in production or in an earlier plan.
+  - Its only choices are the old plan's whose conflicts are still there. Each `production` choice is
+    kept. A `staging` choice is kept just if production has the value that the old plan showed, or,
+    for a record that's down, if it hasn't been taken down again.
+  - Recording when a record was taken down is only tested. NOTES.md has the rule for takedowns by an
+    earlier release.
 - **Showing.** Each of a plan's records is shown once, with the action that applying it would take,
   and the true values of each field that would change. Its open conflicts are just those without a
-  choice, in the records that could go live.
-- **Applying.** A plan is refused exactly when one of its records has another version than when it
-  was prepared, a conflict is open, or a link would break. Otherwise each record that's still needed,
-  isn't kept down and has something to promote is saved with its merged fields and its new baseline.
-  Every other record is left alone.
-- **Reversing.** A reversal is refused exactly when a record's latest promotion is another plan's, a
-  link would break, or a live record has a later edit in the way. An edit is in the way if its
-  record would be removed, or if it gave a third value to a field that the plan changed. Otherwise
-  each field that still has the plan's value goes back, and so does its baseline if the plan moved
-  that, unless it's a settled value that doesn't change. That stays settled. Later edits stay, and
-  each emergency edit that stays is still known as one. A record that's down stays down, and every
-  other record is left alone.
+  choice, in the records that could go live. Which ids it lists as `stale` is only tested.
+- **Applying.** A waiting plan is refused exactly when one of its records has another version than
+  when it was prepared, a conflict is open, or a link would break. Otherwise each record that's still
+  needed, isn't kept down and has something to promote gets its merged fields, and staging's values
+  become its baseline. Every other record is left alone.
+- **Reversing.** A reversal should lose no later edit. That's proved only for an edit whose value
+  differs from the one that the plan left. **An emergency edit that has the plan's own value can be
+  lost,** as REVIEWS.md shows.
+  - An applied plan's reversal is refused exactly when a later plan has promoted one of its records
+    and hasn't been reversed, a link would break, or a live record has an edit in the way. An edit is
+    in the way if its record would be removed, or if it gave a third value to a field that the plan
+    changed.
+  - Otherwise each field that has the plan's value goes back, and so does its baseline if the plan
+    moved that. The other fields stay as they are. An emergency edit that stays is still known as
+    one, and a settled value that stays is still settled.
+  - A record that's down stays down, and records that the plan didn't write are left alone.
 - **Copying back.** It goes ahead only if each named record is live, at both of the given versions.
-  Visitors see no change. In those records, staging gets production's value for each field that only
-  production changed, or whose conflict production won, and keeps all its others. So an unpromoted
-  change is lost only if production was chosen for it. Each field that production changed is settled,
-  unless it's a conflict with no choice, and no other baseline moves. A version rises by one just if
-  there's a change on that side, and every other record is left alone. That it isn't refused without
-  cause is only tested, as are its limits, its reply, and that a field's last choice is the one used.
-- **Differing.** A field is found to differ exactly when its three values aren't all equal. The rest
-  of `GET /differences` is only tested, including its order and which records it lists.
+  Visitors see no change, and every other record is left alone.
+  - Staging gets production's value for each field that only production changed, or whose conflict
+    production won, and keeps all its others. So a change in staging is lost only if production was
+    chosen for it. A value that lost a conflict in an applied plan no longer counts as a change, so
+    it's replaced without asking.
+  - Each emergency edit is settled, unless it's a conflict with no choice, and no other baseline
+    moves. The live version rises by one just if a field is settled, and staging's just if a field
+    changes there.
+  - That it isn't refused without cause is only tested, as are its limits, and that a field's last
+    choice is the one used.
+- **Differing.** A field is found to differ exactly when its baseline, staging and production values
+  aren't all equal. The rest of `GET /differences` is only tested, including its order and which
+  records it lists.
 
-These proofs stop at the routes. That a route calls them with the right plan, saves the steps and
+These proofs stop at the routes. That a route calls them with the right plan, saves the plan and the
 choices that it's given, and sends the right reply is only tested. So are a refusal's code and the
 records that it names. A proof says nothing about a call that panics, which saves nothing.
 
@@ -178,14 +190,14 @@ records that it names. A proof says nothing about a call that panics, which save
 - Links in live records lead to live records, and those in staging to staging records.
 - Every change to a record raises its version. A staging record keeps its live id, and isn't deleted
   while it's live.
-- A plan is applied and reversed at most once. Its steps don't change once it's applied, and they go
-  with it if it's discarded.
+- A plan is applied and reversed at most once. Its choices and its copies of records don't change
+  once it's applied, and they go with it if it's discarded.
 
 **Ruled out by types:** a link in production can only hold a live id.
 
 **Checked at every change, but not proved.** A change that breaks one of these saves nothing:
 - Only a publisher changes production, or resolves, applies or reverses a plan.
-- Only the choices in a plan's step change.
+- A plan's copy of a record never changes. Only the choices for it do.
 - A record goes live, or gets another baseline, only as it's made in production, as a plan that
   compared it as it is now is applied, or as its latest plan is reversed. Apart from those, a
   baseline moves only by being settled at the live value, with no change that visitors see.
