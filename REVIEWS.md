@@ -51,3 +51,51 @@ I saw each of these. The documents or the ticket allow them, but they could hurt
    live as it is. A draft's reserved live id in a URL goes live too, and the draft isn't gathered.
 5. **Is rule 8 meant to hold under 256 MB?** Of 25 back-to-back plans of a 6.5 MB site, 4 got 507, as
    README.md warns. Emergency edits went on working.
+
+## 2027-01-07, at 96845fe
+
+This looked where the review above didn't, and its bug and questions still stand. Tried on the built
+server:
+- **Upgrades** from four earlier releases, directly and through each one between. In 48 random
+  histories, records and plans read as before, and applying and reversing the plans gave the old
+  release's results. Data that had filled an old release's memory also opened under the same limit.
+- **The disk:** a table file cut short, damaged or missing, a missing journal, linked folders, a
+  second server on the same data, and writes with no room. Damage always gave an error, and never a
+  wrong answer. A limit on file size stood in for a full disk, so the store's reserve wasn't tried.
+- **Members and retries:** odd names, demotion, removal, a name used again, a new password, and
+  idempotency keys across routes, members and a restart.
+- **Size and races:** a copy-back of 5,000 conflicts, 300 MB of differences, 16 readers of the
+  largest plans and 80 plans in a row under 512 MB, and edits racing copy-backs, plans and reversals.
+
+### Bug: a plan can't be reversed once its records have grown large
+
+It takes tens of megabytes of emergency edits, so it should be rare, and no data is lost.
+
+1. Make 1,000 pages with the `price` 100 in staging, and promote them.
+2. Set each price to 1 by mistake, and promote that (plan B).
+3. In production, give each page a `terms` field of 35,000 bytes.
+4. Copy those edits back, 500 pages at a time. Both requests get 200.
+5. Reverse B.
+
+**Right answer:** 200, with each price 100 again and the terms kept. Every request was within the
+limits, and no edit touched the price. NOTES.md says that a reversal "keeps later edits to other
+fields", and gives it no limit on size. README.md says that one is refused "exactly when" a later
+plan, a link or an edit is in the way.
+
+**What it did:** 413 `too_large`, "a change can write at most 67108864 bytes (max_change_bytes)…".
+Every price stayed 1, and a retry after a restart got the same. With no copy-back, it also happens
+to 150 pages that each gained 490,000 bytes, and to 5,000 that gained 14,000, though not 13,000.
+
+### For the owner to decide
+
+I saw each of these. The documents allow them, but they could hurt a user.
+
+1. **Should an editor be able to make a takedown permanent?** Promote a page with the form F, edit F
+   in production, promote the page with another form, and take F down. An editor can now delete F in
+   staging, with no warning. F leaves the differences, and no plan can bring it or its emergency edit
+   back. Reversing the second plan gets `broken_link`, naming a record that nobody can restore.
+2. **How is an admin who leaves shut out?** Removing or demoting one gets 403 `outranked`, even from
+   a new admin that the operator adds with `ADMIN_NAME`. No route resets a password either. So they
+   can go on logging in and changing production, for good.
+3. **Should an unknown query be refused?** An edit with the misspelt `?verison=9` is saved with no
+   check of the version. Discarding or reversing a plan also accepts a wrong `?version=`.
