@@ -1,7 +1,7 @@
-import server/scenarios
+import server/scenarios { TestClient }
 import ./helpers {
   add_live, add_member, expect_refusal, field, fields_of, link, live_count, live_id, path_of,
-  prepare, promote, set, stage, undo, with_server,
+  prepare, promote, set, stage, undo, with_server, changes, copy_back_now,
 }
 
 with scenarios
@@ -231,5 +231,106 @@ test "plans that share a record are reversed from the latest back" {
     expect_refusal(undo(pat, first), "superseded", [page])
     for path in [second, first] { expect undo(pat, path).status() == 200 }
     expect fields_of(pat, page) == `{"a":1}`
+  })
+}
+
+// Promotes a new page at each price in turn, and returns its live id, its staging id and the plans.
+fn promoted_at(publisher: TestClient, prices: [Int]) -> (Text, Text, List<Text>) {
+  staged = stage(publisher, `{}`)
+  plans = prices.map(price => {
+    set(publisher, staged, field("price", "{price}"))
+    promote(publisher, [staged])
+  })
+
+  (live_id(publisher, staged), staged, plans)
+}
+
+test "a correction that has a page's first value stops its creation being reversed, until it's settled" {
+  with_server(() => {
+    pat = add_member("pat", :publisher)
+    (page, staged, plans) = promoted_at(pat, [100, 1])
+    set(pat, page, `{"price":100}`)
+    expect undo(pat, plans[1]).status() == 200
+    expect_refusal(undo(pat, plans[0]), "edited_since", [page])
+
+    again = promote(pat, [staged])
+    expect fields_of(pat, page) == `{"price":100}`
+    expect undo(pat, again).status() == 200 and fields_of(pat, page) == `{"price":100}`
+
+    expect copy_back_now(pat, [page]).status() == 200
+    expect undo(pat, plans[0]).status() == 200 and live_count(pat) == 0
+    _ = promote(pat, [staged])
+    expect fields_of(pat, page) == `{"price":100}`
+  })
+}
+
+test "a record that's down keeps a correction that has its plan's value" {
+  with_server(() => {
+    pat = add_member("pat", :publisher)
+    (page, staged, plans) = promoted_at(pat, [100, 1])
+    set(pat, page, `{"price":100}`)
+    expect pat.delete(path_of(page)).status() == 204
+    for plan in reverse plans { expect undo(pat, plan).status() == 200 }
+
+    found = pat.get("/differences")
+    expect found.text_at("records.0.status") == "taken_down"
+    expect found.json_at("records.0.fields")
+      == `[{"name":"price","change":"production_only","baseline":1,"staging":1,"production":100}]`
+
+    restoring = prepare(pat, [staged])
+    _ = helpers.choose(pat, restoring, page, none, "staging")
+    expect helpers.apply(pat, restoring).status() == 200
+    expect fields_of(pat, page) == `{"price":100}`
+  })
+}
+
+test "a correction that has an update's value stops its reversal" {
+  with_server(() => {
+    pat = add_member("pat", :publisher)
+    (page, _, plans) = promoted_at(pat, [100, 90, 9])
+    set(pat, page, `{"price":90}`)
+    expect undo(pat, plans[2]).status() == 200
+    expect_refusal(undo(pat, plans[1]), "edited_since", [page])
+    expect fields_of(pat, page) == `{"price":90}`
+  })
+}
+
+test "an edit from a settled value back to the plan's stops its reversal, even by removing a field" {
+  with_server(() => {
+    pat = add_member("pat", :publisher)
+    first = each(`{"phone":"111"}`, `{"phone":null}`)
+    staged = stage(pat, `{}`)
+    set(pat, staged, first)
+    (plan, page) = (promote(pat, [staged]), live_id(pat, staged))
+    set(pat, page, `{"phone":"999"}`)
+    expect copy_back_now(pat, [page]).status() == 200
+    set(pat, page, first)
+    expect_refusal(undo(pat, plan), "edited_since", [page])
+  })
+}
+
+test "a field that was changed and changed back to its baseline is reversed" {
+  with_server(() => {
+    pat = add_member("pat", :publisher)
+    (page, _, plans) = promoted_at(pat, [100, 90])
+    for price in [80, 90] { set(pat, page, field("price", "{price}")) }
+    expect undo(pat, plans[1]).status() == 200 and fields_of(pat, page) == `{"price":100}`
+  })
+}
+
+test "reversing a plan that brought a record back keeps a correction to a field that it left alone" {
+  with_server(() => {
+    pat = add_member("pat", :publisher)
+    (page, staged, _) = promoted_at(pat, [100])
+    expect pat.delete(path_of(page)).status() == 204
+    restoring = prepare(pat, [staged])
+    _ = helpers.choose(pat, restoring, page, none, "staging")
+    expect helpers.apply(pat, restoring).status() == 200
+
+    set(pat, staged, `{"price":1}`)
+    mistake = promote(pat, [staged])
+    set(pat, page, `{"price":100}`)
+    for plan in [mistake, restoring] { expect undo(pat, plan).status() == 200 }
+    expect live_count(pat) == 0 and changes(pat.get("/differences")) == ["price production_only"]
   })
 }

@@ -15,12 +15,14 @@ const old_files: [(Str, [u8])] = embed "../test/old_data/data/"
 // The reply that the old program gave for each plan, one to a line.
 const old_replies: [u8] = embed "../test/old_data/plans.jsonl"
 
+fn with_old_data(scene: fn()) { with_files(old_files, scene) }
+
 // The scene starts the server itself. That adds a new admin, since a scene can't check the old
 // one's real password hash.
-fn with_old_data(scene: fn()) {
+fn with_files(files: [(Str, [u8])], scene: fn()) {
   settings: [Str] = ["ADMIN_NAME=ann", "ADMIN_PASSWORD=ann password"]
   scenarios.run(main.main, autostart: false, settings: settings, () => {
-    for (name, contents) in old_files { scenarios.write_file("data/{name}", contents) }
+    for (name, contents) in files { scenarios.write_file("data/{name}", contents) }
     scene()
   })
 }
@@ -102,5 +104,41 @@ test "an old emergency edit is listed and copied back, and the applied plans rea
     for at in [0, 1, 4] { expect admin.get(old_plan(at)).body == old_reply(at) }
     expect_refusal(apply(admin, old_plan(2)), "stale", [staged, page])
     expect_refusal(undo(admin, old_plan(1)), "edited_since", [page])
+  })
+}
+
+// This is from a later release (saved/0006), whose reversals only looked at a field's value.
+const files_0006: [(Str, [u8])] = embed "../test/data_0006/"
+
+// That release promoted the prices 100 and 1, took a correction to 100, and reversed the second plan.
+test "a correction that an earlier release saved stops the reversal of that release's plan" {
+  with_files(files_0006, () => {
+    start([])
+    admin = signed_in("ann")
+    creation = "/plans/06647694c24898e53d11626627900792"
+    (page, staged): (Text, Text) =
+      ("[REDACTED]", "stg_06647694c240c8e558d5d44f75e91014")
+    expect_refusal(undo(admin, creation), "edited_since", [page])
+
+    again = helpers.promote(admin, [staged])
+    expect fields_of(admin, page) == `{"price":100}`
+    expect undo(admin, again).status() == 200 and fields_of(admin, page) == `{"price":100}`
+
+    expect helpers.copy_back_now(admin, [page]).status() == 200
+    expect undo(admin, creation).status() == 200
+    _ = helpers.promote(admin, [staged])
+    expect fields_of(admin, page) == `{"price":100}`
+  })
+}
+
+// That release reversed a page's creation after its banner was removed in production. The removal
+// stayed as an emergency edit, and this plan then created the page again.
+test "an emergency edit from before an old plan doesn't stop its creation being reversed" {
+  with_files(files_0006, () => {
+    start([])
+    admin = signed_in("ann")
+    creation = "/plans/06647694c2aa40b07590737d248a230c"
+    expect helpers.changes(admin.get(creation)) == ["title staging_only, banner production_only"]
+    expect undo(admin, creation).status() == 200
   })
 }
