@@ -4,12 +4,13 @@ import random { Rng }
 import server/scenarios { Reply, TestClient, kill, start }
 import ./helpers { add_member, field, path_of, plan_for, with_server }
 import ./model {
-  Cell, Choice, Conflict, Entry, Link, Move, Refusal, Row, Seen, Shown, Side, Site, field_names,
+  Cell, Choice, Conflict, Entry, Link, Move, Record, Refusal, Row, Seen, Shown, Side, Site,
+  field_names,
 }
 
 with scenarios
 
-const history_size = 220
+const history_size = 260
 const max_records = 10  // so that a position is one digit
 
 fn pick<T: Copy>(edit rng: Rng, items: [T]) -> T { items[rng.below(items.size)] }
@@ -149,16 +150,47 @@ fn next_for_plan(edit rng: Rng, site: Site) -> Move {
   }
 }
 
+// Promotes two values in turn, puts the first one back by hand, and reverses both plans.
+fn any_correction(edit rng: Rng, site: Site, at: Int) -> List<Move> {
+  (name, number) = (pick(edit rng, field_names), site.plans.size)
+  (right, wrong) = (any_cell(edit rng, site, [at]), Cell.number(2))
+  var moves: List<Move> = [
+    :edit_draft(at, name, right),
+    :prepare([at]),
+    :apply(number),
+    :edit_draft(at, name, wrong),
+    :prepare([at]),
+    :apply(number + 1),
+    :hotfix(at, name, right),
+  ]
+  if rng.below(3) == 0 { moves.push(:take_down(at)) }
+  moves + [Move.undo(number + 1), Move.undo(number)]
+}
+
+// Mostly returns one move, and sometimes a run of them that chance would seldom put together.
+fn any_moves(edit rng: Rng, site: Site) -> List<Move> {
+  drafts = site.positions((_, record) => not record.staging.is_deleted)
+  if drafts.is_empty() or rng.below(40) > 0 { return [any_move(edit rng, site)] }
+  any_correction(edit rng, site, pick(edit rng, drafts))
+}
+
 // Returns each move, with the model's refusal of it, and the site that it leaves.
 fn history(seed: u32) -> List<(Move, Refusal?, Site)> {
   var rng = random.new(seed), site = Site {}, moves = List<(Move, Refusal?, Site)>()
-  for _ in 0..history_size {
+  while moves.size < history_size {
     // Most plans are seen through at once, and the others after more has happened.
     is_pressing = moves.last() is some((:prepare(_) | :refresh(_) | :resolve(_, _), none, _))
       and rng.below(6) > 0
-    move = if is_pressing { next_for_plan(edit rng, site) } else { any_move(edit rng, site) }
-    refusal = site.make(move)
-    moves.push((move, refusal, site))
+    next: List<Move> = if is_pressing {
+      [next_for_plan(edit rng, site)]
+    } else {
+      any_moves(edit rng, site)
+    }
+
+    for move in next {
+      refusal = site.make(move)
+      moves.push((move, refusal, site))
+    }
   }
 
   moves
@@ -270,7 +302,7 @@ fn Server.listed(self, environment: Str, ids: [Text]) -> List<Listed> {
 fn Server.expect_records(self, site: Site) {
   var drafts = List<Listed>(), live = List<Listed>()
   for id, record in site.records {
-    model.Record { kind, staging, production, .. } = record
+    Record { kind, staging, production, .. } = record
     if not staging.is_deleted {
       drafts.push(Listed { id, version: staging.version, kind, fields: staging.fields })
     }
@@ -467,4 +499,31 @@ test "the fixed histories carry and drop each kind of choice, and reach a refres
     "takedown keeps production",
     "takedown keeps staging",
   ]
+}
+
+test "the fixed histories reverse plans over an emergency edit that has the plan's value" {
+  set_time_limit(2m)
+  var reached = Set<Text>()
+  for seed in 0..fixed_seeds {
+    moves = history(seed)
+    for at, (move, refusal, _) in moves {
+      :undo(number) = move else continue
+      if refusal is some(made) and made.code != "edited_since" { continue }
+      site = moves[at - 1].2
+      plan = site.plans[number]
+      for (record, after) in plan.writes {
+        (before, now) = (plan.seen[record].production, site.records[record].production)
+        if now.fields != after.fields { continue }
+        for name in field_names.filter(name => site.has_edit_since(plan, record, name)) {
+          if not before.is_live and not before.was_taken_down {
+            reached.add(if now.is_live { "creation" } else { "down" })
+          } else if before.fields.get(name) != after.fields.get(name) {
+            reached.add(if now.is_live { "update" } else { "down" })
+          }
+        }
+      }
+    }
+  }
+
+  expect reached.keys().sorted() == ["creation", "down", "update"]
 }

@@ -31,6 +31,7 @@ pub data Record {
   staging: Staging,
   production: Production = Production {},
   takedowns: Int = 0,
+  hotfixes: List<Text> = [],  // the field of each emergency edit so far
 }
 
 // With no field, the conflict is that the record was taken down.
@@ -134,8 +135,10 @@ fn Site.change(edit self, move: Move) {
     :hotfix(at, name, cell) => {
       edit record = @records[at].production
       refuse_if(not record.is_live, "not_found")
-      if record.fields.get(name) != cell { record.version += 1 }
+      if record.fields.get(name) == cell { return }
+      record.version += 1
       record.fields = with_cell(record.fields, name, cell)
+      @records[at].hotfixes.push(name)
     }
     :take_down(at) => {
       edit record = @records[at].production
@@ -404,6 +407,13 @@ fn Site.apply(edit self, number: Int) {
   }
 }
 
+// The field has had an emergency edit since the plan, and that isn't settled.
+pub fn Site.has_edit_since(self, plan: Plan, at: Int, name: Text) -> Bool {
+  Record { production, hotfixes, .. } = @records[at]
+  hotfixes[plan.seen[at].hotfixes.size..].has(name)
+    and production.fields.get(name) != production.baseline.get(name)
+}
+
 fn Site.undo(edit self, number: Int) {
   plan = copy @plans[number]
   refuse_if(plan.status == "discarded", "not_found")
@@ -422,7 +432,10 @@ fn Site.undo(edit self, number: Int) {
     var fields = copy now.fields, baseline = copy now.baseline, settled = copy now.settled
     for name in field_names {
       (was, wrote, has) = (before.fields.get(name), after.fields.get(name), now.fields.get(name))
-      if has == wrote {
+      is_creation = not before.is_live and not before.was_taken_down
+      if has == wrote and @has_edit_since(plan, at, name) and (was != has or is_creation) {
+        if now.is_live { edited.push(at) }
+      } else if has == wrote {
         fields = with_cell(fields, name, was)
         if was == has and settled.has(name) and baseline.get(name) == has { continue }
         if after.baseline.get(name) != before.baseline.get(name) {

@@ -250,6 +250,23 @@ spec fn Step.are_fields_undone_in(self, current: Live, undone: Live) -> Bool {
   }
 }
 
+// Each emergency edit keeps its value, whatever that is, and is still known as one, so no plan
+// overwrites it without asking. The record only becomes new again if the step left that very edit.
+pub spec fn Step.loses_no_edit(self, current: Live, undone: Live) -> Bool {
+  opaque
+
+  every name: FieldName {
+    (now, baseline) = (current.fields.get(name), current.baseline.get(name))
+    if now != baseline {
+      undone.fields.get(name) == now
+        and undone.baseline.get(name) != now
+        and (undone.status == current.status
+          or undone.status is not :unpublished
+          or (now == @outcome(name) and baseline == @staged.get(name)))
+    }
+  }
+}
+
 // Returns the record with this step taken back, or none if that would lose a later emergency edit.
 // A record that has since been taken down stays down, and keeps such edits for when it comes back.
 pub fn Step.undone(self, current: Live) -> Live? {
@@ -269,15 +286,7 @@ pub fn Step.undone(self, current: Live) -> Live? {
     current.fields == @merged()
   }
 
-  // An emergency edit that stays is still known as one, so no plan overwrites it without asking.
-  claim if result is some(undone) {
-    every name: FieldName {
-      now = current.fields.get(name)
-      if now != current.baseline.get(name) and undone.fields.get(name) == now {
-        undone.baseline.get(name) != now
-      }
-    }
-  }
+  claim if result is some(undone) { @loses_no_edit(current, undone) }
 
   // A settled value that stays is still settled.
   claim if result is some(undone) {

@@ -116,6 +116,7 @@ spec fn is_undone(before: State, after: State, id: LiveId, step: Step) -> Bool {
   before.production.row(id) is some(was)
     and after.production.row(id) is some(now)
     and step.is_undone_in(was, now)
+    and step.loses_no_edit(was, now)
 }
 
 // Staging is left alone, so the same changes can be promoted again.

@@ -110,7 +110,8 @@ test "an old emergency edit is listed and copied back, and the applied plans rea
 // This is from a later release (saved/0006), whose reversals only looked at a field's value.
 const files_0006: [(Str, [u8])] = embed "../test/data_0006/"
 
-// That release promoted the prices 100 and 1, took a correction to 100, and reversed the second plan.
+// That release promoted the prices 100 and 1, took a correction to 100, and reversed the second
+// plan.
 test "a correction that an earlier release saved stops the reversal of that release's plan" {
   with_files(files_0006, () => {
     start([])
