@@ -15,14 +15,15 @@
    refer to each other in a circle.
 3. A plan is refused if anything that it touches has changed since it was prepared.
 4. Nothing goes live but the records that were selected, and the missing ones that those need.
-5. Reversing a plan puts back what it changed, and loses no edit that was made since.
+5. Reversing a plan puts back what it changed, and loses no edit that was made since. An unsettled
+   emergency edit counts whatever its value, even the plan's own.
 6. Only a publisher changes production.
 7. A plan is applied whole or not at all, and at most once, even if the server crashes or its disk
    fails.
 8. While the disk has room, the size of past plans never stops a promotion, a reversal or an
    emergency edit.
 9. An old plan reads and reverses just as it would have in the release that saved it, also after a
-   restart.
+   restart, except where that would break rule 5.
 10. Copying back never changes what visitors see.
 11. Copying back loses no unpromoted change in staging, unless a publisher chose `production` for
     that field, at those versions.
@@ -70,6 +71,10 @@
   reversed plan can't be applied again.
 - A reversal keeps later edits to other fields. If it would overwrite or remove an edit, all of it
   is refused.
+- An unsettled emergency edit that was made since the plan, and has the plan's value, stops a
+  reversal that would change that field or undo the record's creation. It doesn't stop one that only
+  takes a restored record down again, and stays in the record. A field that has the plan's value and
+  equals its baseline has no such edit, even if it was changed and changed back.
 - A field that was put back to its old value by hand doesn't stop a reversal, and outlasts it. It's
   still an emergency edit until it's settled, so later plans keep it, and ask if staging changes the
   field again.

@@ -156,16 +156,17 @@ The proofs compare values, so they can't see an edit that was made and then chan
   when it was prepared, a conflict is open, or a link would break. Otherwise each record that's still
   needed, isn't kept down and has something to promote gets its merged fields, and staging's values
   become its baseline. Every other record is left alone.
-- **Reversing.** A reversal should lose no later edit. That's proved only for an edit whose value
-  differs from the one that the plan left. **An emergency edit that has the plan's own value can be
-  lost,** as REVIEWS.md shows.
+- **Reversing.** No emergency edit is lost, even one that has the plan's own value. Each keeps its
+  value and is still known as one, and a record's creation isn't undone if it has one that the plan
+  didn't leave there.
   - An applied plan's reversal is refused exactly when a later plan has promoted one of its records
-    and hasn't been reversed, a link would break, or a live record has an edit in the way. An edit is
-    in the way if its record would be removed, or if it gave a third value to a field that the plan
-    changed.
-  - Otherwise each field that has the plan's value goes back, and so does its baseline if the plan
-    moved that. The other fields stay as they are. An emergency edit that stays is still known as
-    one, and a settled value that stays is still settled.
+    and hasn't been reversed, a link would break, or a live record has an edit in the way. A value
+    other than the plan's is in the way if its record would be removed, or if it's a third value for a
+    field that the plan changed. A later emergency edit with the plan's value is in the way if the
+    reversal would change that field, or undo the record's creation.
+  - Otherwise each field that has the plan's value goes back, unless that would change an emergency
+    edit, and so does its baseline if the plan moved that. The other fields stay as they are. A
+    settled value that stays is still settled.
   - A record that's down stays down, and records that the plan didn't write are left alone.
 - **Copying back.** It goes ahead only if each named record is live, at both of the given versions.
   Visitors see no change, and every other record is left alone.

@@ -210,12 +210,23 @@ pub fn Step.settled(self) -> Live? {
   }
 }
 
+// The field has an emergency edit, and it isn't just as the step left it.
+spec fn Step.has_later_edit(self, current: Live, name: FieldName) -> Bool {
+  (now, baseline) = (current.fields.get(name), current.baseline.get(name))
+  now != baseline and (now != @outcome(name) or baseline != @staged.get(name))
+}
+
 // A later edit is in a reversal's way if the reversal would remove its record, or if it gave a
-// third value to a field that the step changed. A record that's down keeps any such edits.
+// third value to a field that the step changed. One with the step's own value is in the way if the
+// reversal would change that, or undo the record's creation. A record that's down keeps them all.
 pub spec fn Step.is_blocked_by(self, current: Live) -> Bool {
   current.is_published() and any name: FieldName {
     (was, wrote, now) = (@before.fields.get(name), @outcome(name), current.fields.get(name))
-    now != wrote and (not @before.is_published() or (was != wrote and now != was))
+    if now != wrote {
+      not @before.is_published() or (was != wrote and now != was)
+    } else {
+      @has_later_edit(current, name) and (was != wrote or @before.status is :unpublished)
+    }
   }
 }
 
@@ -240,6 +251,7 @@ spec fn Step.are_fields_undone_in(self, current: Live, undone: Live) -> Bool {
 
   every name: FieldName {
     goes_back = current.fields.get(name) == @outcome(name)
+      and not (@has_later_edit(current, name) and @outcome(name) != @before.fields.get(name))
     was_moved = @staged.get(name) != @before.baseline.get(name)
     stays_settled =
       has_settled_value(current, name) and undone.fields.get(name) == current.fields.get(name)
@@ -262,7 +274,7 @@ pub spec fn Step.loses_no_edit(self, current: Live, undone: Live) -> Bool {
         and undone.baseline.get(name) != now
         and (undone.status == current.status
           or undone.status is not :unpublished
-          or (now == @outcome(name) and baseline == @staged.get(name)))
+          or not @has_later_edit(current, name))
     }
   }
 }
@@ -297,18 +309,14 @@ pub fn Step.undone(self, current: Live) -> Live? {
     }
   }
 
-  // This is a promotion of the old values, with those that the step wrote as its baseline.
   applied = @merged()
-  comparison = Comparison { baseline: applied, staged: @before.fields, live: current.fields }
-  if current.is_published() and current.fields != applied {
-    if not @before.is_published() or not comparison.conflicts().is_empty() { return none }
-  }
+  if current.is_published() and @would_lose_edit(applied, current) { return none }
 
   Live {
     ..@before,
     version: current.version + 1,
     status: if current.is_published() { @before.status } else { current.status },
-    fields: comparison.merged(Map()),
+    fields: merge.mixed(current.fields, @before.fields, name => @goes_back(name, applied, current)),
     baseline: merge.mixed(
       current.baseline,
       @before.baseline,
@@ -321,10 +329,39 @@ pub fn Step.undone(self, current: Live) -> Live? {
   }
 }
 
+// `applied` is the fields as the step left them.
+fn Step.would_lose_edit(self, applied: Fields<LiveId>, current: Live) -> Bool {
+  if not @before.is_published() and current.fields != applied { return true }
+
+  // The values are all the step's, but one is a later edit if its baseline has moved away since.
+  if @before.status is :unpublished {
+    has_edit = (applied.keys() + current.baseline.keys()).any(name => {
+      baseline = current.baseline.get(name)
+      baseline != @staged.get(name) and baseline != current.fields.get(name)
+    })
+
+    if has_edit { return true }
+  }
+
+  (applied.keys() + @before.fields.keys()).any(name => {
+    was = @before.fields.get(name)
+    was != applied.get(name)
+      and was != current.fields.get(name)
+      and not @goes_back(name, applied, current)
+  })
+}
+
+// The field has the step's value, and putting the old one back loses no emergency edit.
+fn Step.goes_back(self, name: FieldName, applied: Fields<LiveId>, current: Live) -> Bool {
+  now = current.fields.get(name)
+  now == applied.get(name)
+    and (now == current.baseline.get(name) or now == @before.fields.get(name))
+}
+
 // An edited field keeps its baseline, since the edit may have the old baseline's value. So does a
 // settled value that was already live before the step, or it would be an emergency edit again.
 fn Step.restores_baseline(self, name: FieldName, applied: Fields<LiveId>, current: Live) -> Bool {
-  current.fields.get(name) == applied.get(name)
+  @goes_back(name, applied, current)
     and @staged.get(name) != @before.baseline.get(name)
     and not (current.is_settled(name) and current.fields.get(name) == @before.fields.get(name))
 }
