@@ -11,12 +11,13 @@ PASSWORD = "a long password"
 
 class Server:
     def __init__(self, folder, **settings):
-        self.env = dict(os.environ, DATA=folder, ADMIN_NAME="admin", ADMIN_PASSWORD=PASSWORD, **settings)
+        self.env = dict(os.environ, DATA=folder, ADMIN_NAME="admin", ADMIN_PASSWORD=PASSWORD) | settings
         self.headers = {"content-type": "application/json"}
 
     def __enter__(self):
         self.start()
-        token = self.call("POST", "/login", {"name": "admin", "password": PASSWORD})["token"]
+        login = {"name": self.env["ADMIN_NAME"], "password": self.env["ADMIN_PASSWORD"]}
+        token = self.call("POST", "/login", login)["token"]
         self.headers["authorization"] = f"Bearer {token}"
         return self
 
