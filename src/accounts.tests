@@ -1,6 +1,9 @@
 import json
-import server/scenarios { anonymous, as_user }
-import ./helpers { add_member, signed_in, with_server }
+import random { Rng }
+import tasks
+import server/scenarios { TestClient, anonymous, as_user, start }
+import ./helpers { add_member, field, post_page, signed_in, with_server }
+import ./roles { Role }
 
 with scenarios
 
@@ -54,5 +57,138 @@ test "a password that's refused is told the limit, and no records are named" {
         expect reply.text_at("message").contains(reason) and not reply.contains("records")
       }
     }
+  })
+}
+
+// A member as they should be. `role` is none once they're removed.
+data Person { name: Text, path: Text, client: TestClient, role: Role?, is_from_env: Bool }
+
+fn person(name: Str, role: Role, is_from_env: Bool) -> Person {
+  login = json.object().put("name", name).put("password", "{name} password").finish()
+  reply = anonymous().post("/login", login)
+  expect reply.text_at("role") == role.name
+  client = as_user(name).with_login(reply)
+  Person { name, path: "/members/{reply.text_at("id")}", client, role, is_from_env }
+}
+
+fn start_with_admin(name: Str) {
+  start(["ADMIN_NAME={name}", "ADMIN_PASSWORD={name} password"])
+}
+
+fn add_from_env(name: Str) -> Person {
+  start_with_admin(name)
+  person(name, :admin, is_from_env: true)
+}
+
+// Returns the status if this member may not manage members at all.
+fn Person.refusal(self) -> Int? {
+  match @role {
+    none => 401
+    some(:admin) => none
+    some(_) => 403
+  }
+}
+
+// Has one member give another a role, or remove them if it's none. `team` is in order of joining.
+fn try_on(edit team: List<Person>, by: Int, on: Int, role: Role?) {
+  (caller, target) = (team[by], team[on])
+  reply = match role {
+    some(given) => caller.client.patch(target.path, field("role", json.encode(given)))
+    none => caller.client.delete(target.path)
+  }
+
+  is_senior = caller.is_from_env and (not target.is_from_env or by > on)
+  if caller.refusal() is some(status) {
+    expect reply.status() == status
+  } else if target.role is none {
+    expect reply.status() == 404
+  } else if target.role == :admin and (not is_senior or role == :admin) {
+    expect reply.status() == 403 and reply.text_at("error") == "outranked"
+  } else {
+    expect reply.status() == if role is none { 204 } else { 200 }
+    team[on].role = role
+    team[on].is_from_env = false
+  }
+}
+
+// Mostly picks an admin.
+fn any_member(edit rng: Rng, team: [Person]) -> Int {
+  picks = List.filled_by(3, _ => rng.below(team.size))
+  picks.first_where(at => team[at].role == :admin) else picks[0]
+}
+
+fn any_role(edit rng: Rng) -> Role { rng.choice(Role.all) else panic("there are no roles") }
+
+fn any_step(edit rng: Rng, edit team: List<Person>) {
+  (by, on, name) = (any_member(edit rng, team), any_member(edit rng, team), "m{team.size}")
+  match rng.below(12) {
+    0 | 1 => team.push(add_from_env(name))
+    // A name that's taken makes nobody an admin, or a higher one.
+    2 if team[on].role is not none => start_with_admin(team[on].name)
+    3..=5 if team[by].role == :admin => {
+      role = if rng.below(2) == 0 { Role.admin } else { any_role(edit rng) }
+      new = json.object().put("name", name).put("password", "{name} password").put("role", role)
+      expect team[by].client.post("/members", new.finish()).text_at("role") == role.name
+      team.push(person(name, role, is_from_env: false))
+    }
+    6 | 7 => try_on(edit team, by, on, none)
+    else => try_on(edit team, by, on, any_role(edit rng))
+  }
+}
+
+// Each member has just the access that their role gives, with the token that they began with.
+fn expect_access(team: [Person]) {
+  for member in team {
+    listed = member.client.get("/members")
+    expect listed.status() == (member.refusal() else 200)
+    if member.role == :admin {
+      roles = json.parse(listed.body).at("members").items().map(shown => shown.at("role").text())
+      expect roles == team.filter_map(each => each.role.map(role => Text(role.name)))
+    }
+
+    expect post_page(member.client, "production", `{}`).status() == match member.role {
+      none => 401
+      some(:editor) => 403
+      some(_) => 201
+    }
+  }
+}
+
+test "whatever the members have done, whoever runs the server can shut each of them out" (
+  seed: u32,
+) {
+  set_time_limit(2m)
+  with_server(() => {
+    var rng = random.new(seed), team: List<Person> = [person("admin", :admin, is_from_env: true)]
+    for _ in 0..24 {
+      any_step(edit rng, edit team)
+      expect_access(team)
+    }
+
+    team.push(add_from_env("operator"))
+    last = team.size - 1
+    for at in 0..last {
+      if rng.below(2) == 0 { try_on(edit team, last, at, :editor) }
+      try_on(edit team, last, at, none)
+    }
+
+    expect_access(team)
+    expect team[last].client.get("/members").int_at("members.size") == 1
+  })
+}
+
+test "an admin who strikes back while being removed is still shut out" {
+  with_server(() => {
+    leaver = person("admin", :admin, is_from_env: true)
+    operator = add_from_env("operator")
+    statuses = simulate(only: [], () => tasks.map_index(3, i => match i {
+      0 => operator.client.delete(leaver.path).status()
+      1 => leaver.client.delete(operator.path).status()
+      else => post_page(leaver.client, "production", `{}`).status()
+    }))
+
+    expect statuses[0] == 204 and statuses[1] is 401 | 403
+    expect (statuses[2], helpers.live_count(operator.client)) is (201, 1) | (401, 0)
+    expect post_page(leaver.client, "production", `{}`).status() == 401
   })
 }
