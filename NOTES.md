@@ -32,6 +32,7 @@
 13. A copy-back is carried out whole or not at all, even if the server crashes or its disk fails.
 14. Refreshing a plan changes nothing in staging, in production or in the old plan.
 15. A refreshed plan lists just the records that preparing the same selection anew would.
+16. Whoever runs the server can shut out any member.
 
 ## Other rules
 
@@ -110,8 +111,12 @@
   makes production's an emergency edit again.
 
 **Members and limits**
-- Only an admin adds members, and an admin can't change or remove another admin. Removing a member
-  keeps their records and plans. Members are trusted staff, so they have no quotas.
+- Only an admin adds members. Removing a member keeps their records and plans. Members are trusted
+  staff, so they have no quotas.
+- An admin who was added with `ADMIN_NAME` may remove or demote any other admin, except one added that
+  way later. Any other attempt on an admin gets 403 `outranked`, even giving them the role `admin`.
+- One who's demoted and made an admin again is an ordinary admin. So is one that `ADMIN_NAME` added
+  in a release where no admin could be removed.
 - A record's size is the bytes of its names, texts and labels, plus 100 for each field and each item
   of a list. An edit can't take it over 500,000. A field's name has up to 100 bytes, and a request's
   body up to 1 MiB.

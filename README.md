@@ -38,6 +38,19 @@ api POST /plans/$plan/reverse
 api GET /production/records/$live    # The title is "Hello" again.
 ```
 
+## Shutting an admin out
+
+1. Restart the server with a new `ADMIN_PASSWORD`, and an `ADMIN_NAME` that no member has and that it
+   has never been started with. That adds an admin who outranks all the others. Any other name adds
+   nobody, and changes nobody's rank or password.
+2. Log in as the new admin, and find the one who's leaving in `GET /members`. Look there too for any
+   accounts that they added for themselves.
+3. Remove them with `DELETE /members/:id`, or demote them with `PATCH /members/:id` and a lower `role`.
+   It takes effect from their next request, even if they're logged in.
+
+An admin who was added with `ADMIN_NAME` can do steps 2 and 3 to any other admin, except one who was
+added that way later. That needs no restart, unless a release without this added them.
+
 ## Memory and disk
 
 Plans are kept for good, so each one adds to both of these:
@@ -59,8 +72,9 @@ is still writing those out.
 A live record also keeps the name of each field that was settled by copying back, even a removed one,
 until a plan promotes that field. Plans hold those names too, and they don't count toward any size.
 
-**Copy the stopped server's `DATA` before you upgrade** from a release without refreshing, since
-that release may refuse the data that this one saves.
+**Copy the stopped server's `DATA` before you upgrade** from an earlier release. One without
+refreshing may refuse the data that this one saves, and one in which no admin could be removed can't
+list or log in an admin that this one adds with `ADMIN_NAME`.
 
 **If your data is from a release that kept plans in memory,** the first start moves them to disk.
 Give that start as much memory as the old release needed. Copy the stopped server's `DATA` first,

@@ -72,6 +72,11 @@ data NewRole is Json { role: Role }
 
 fn set_role(admin: Admin, request: Request, id: Str, new: NewRole) -> Response {
   database.write(request, admin, (_, tx) => {
+    // This is no demotion, and would quietly take away the rank that ADMIN_NAME gave.
+    if new.role is :admin and tx.members.get(id) is some(member) and view(member).role is :admin {
+      fail error.forbidden(code: "outranked")
+    }
+
     members.set_role(edit tx, id, new.role.level, members.as_staff(admin), database)
     http.json_of(200, view(error.found(tx.members.get(id))))
   })

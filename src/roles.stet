@@ -3,7 +3,8 @@ import json { Json }
 import server/http
 import server/verbs
 
-// `level` is the role that server/members saves.
+// `level` is the role that server/members saves. It lets an admin change only members of a lower
+// level, so each admin who's added with ADMIN_NAME gets one above all the others.
 pub table Role | level: Int {
   editor       | 0
   publisher    | 1
@@ -13,7 +14,15 @@ pub table Role | level: Int {
 pub Role is Json
 
 pub fn of_level(level: Int) -> Role {
-  Role.all.first_where(role => role.level == level) else panic("no role has that level")
+  Role.all.last_where(role => role.level <= level) else panic("no role has that level")
+}
+
+// Returns a level for an admin who outranks these members, and anyone who's given a role later.
+pub fn level_above(levels: [Int]) -> Int {
+  claim every level in levels { result > level }
+  claim every role: Role { result > role.level }
+
+  max(levels.max() else Role.admin.level, Role.admin.level) + 1
 }
 
 // A route's first parameter is one of these.
