@@ -3,6 +3,7 @@ import server/scenarios { Reply, TestClient, kill, start }
 import ./helpers {
   add_live, add_member, apply, column, expect_refusal, field, link, path_of, plan_path, prepare,
   choose, fields_of, live_id, promote, promoted_page, refresh, set, stage, undo, with_server,
+  copy_back_now,
 }
 import ./live { Live }
 
@@ -274,3 +275,45 @@ fn old_record_went_down_again(version: Int) -> Bool {
 }
 
 expect [2, 3, 4].map(version => old_record_went_down_again(version)) == [false, false, true]
+
+test "a choice that was already used doesn't overwrite a second emergency edit" {
+  with_server(() => {
+    pat = add_member("pat", :publisher)
+    (page, staged) = page_in_conflict(pat)
+    first = prepare(pat, [staged])
+    _ = choose(pat, first, page, "title", "staging")
+    expect apply(pat, plan_path(refresh(pat, first))).status() == 200
+    set(pat, page, `{"title":"Hello"}`)
+    set(pat, staged, `{"title":"Welcome!"}`)
+
+    made = refresh(pat, first)
+    expect_one_conflict(made, page, "title")
+    expect_refusal(apply(pat, plan_path(made)), "unresolved", [page])
+    expect fields_of(pat, page) == `{"title":"Hello"}`
+  })
+}
+
+test "a choice holds again once the plan that used it is reversed" {
+  with_server(() => {
+    pat = add_member("pat", :publisher)
+    (page, staged) = page_in_conflict(pat)
+    (first, side) = (prepare(pat, [staged]), each("staging", "production"))
+    _ = choose(pat, first, page, "title", side)
+    second = plan_path(refresh(pat, first))
+    expect apply(pat, second).status() == 200 and undo(pat, second).status() == 200
+    expect column(refresh(pat, first), "fields.0.choice") == [Text(side)]
+  })
+}
+
+test "neither side's choice carries over once copying back has moved the baseline" {
+  with_server(() => {
+    pat = add_member("pat", :publisher)
+    (page, staged) = page_in_conflict(pat)
+    plan = prepare(pat, [staged])
+    _ = choose(pat, plan, page, "title", each("staging", "production"))
+    set(pat, page, `{"title":"Recall"}`)
+    expect copy_back_now(pat, [page], [helpers.choice(page, "title", "staging")]).status() == 200
+    set(pat, page, `{"title":"Hello"}`)
+    expect_one_conflict(refresh(pat, plan), page, "title")
+  })
+}
