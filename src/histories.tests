@@ -10,7 +10,7 @@ import ./model {
 
 with scenarios
 
-const history_size = 260
+const history_size = 300
 const max_records = 10  // so that a position is one digit
 
 fn pick<T: Copy>(edit rng: Rng, items: [T]) -> T { items[rng.below(items.size)] }
@@ -167,11 +167,43 @@ fn any_correction(edit rng: Rng, site: Site, at: Int) -> List<Move> {
   moves + [Move.undo(number + 1), Move.undo(number)]
 }
 
+// Chooses a side in a conflict, changes some of its three values, and refreshes the plan.
+fn any_outdated_choice(edit rng: Rng, site: Site, at: Int) -> List<Move> {
+  (name, number) = (pick(edit rng, field_names), site.plans.size)
+  (staged, live, other) = (Cell.number(3), Cell.number(4), Cell.number(5))
+  conflict = Conflict { record: at, field: name }
+  var moves: List<Move> = [
+    :edit_draft(at, name, staged),
+    :hotfix(at, name, live),
+    :prepare([at]),
+    :resolve(number, [Choice { conflict, side: pick(edit rng, Side.all) }]),
+  ]
+
+  // Another plan moves the baseline, and then both sides go back to what they had.
+  if rng.below(2) == 0 {
+    moves.extend([
+      Move.edit_draft(at, name, other),
+      :hotfix(at, name, other),
+      :prepare([at]),
+      :apply(number + 1),
+    ])
+    moves.extend([Move.edit_draft(at, name, staged), :hotfix(at, name, live)])
+  }
+
+  if rng.below(3) == 0 { moves.push(:edit_draft(at, name, Cell.number(6))) }
+  if rng.below(3) == 0 { moves.push(:hotfix(at, name, Cell.number(7))) }
+  moves + [Move.refresh(number)]
+}
+
 // Mostly returns one move, and sometimes a run of them that chance would seldom put together.
 fn any_moves(edit rng: Rng, site: Site) -> List<Move> {
   drafts = site.positions((_, record) => not record.staging.is_deleted)
-  if drafts.is_empty() or rng.below(40) > 0 { return [any_move(edit rng, site)] }
-  any_correction(edit rng, site, pick(edit rng, drafts))
+  live = site.positions((_, record) => record.production.is_live)
+  match rng.below(40) {
+    0 if not drafts.is_empty() => any_correction(edit rng, site, pick(edit rng, drafts))
+    1 if not live.is_empty() => any_outdated_choice(edit rng, site, pick(edit rng, live))
+    else => [any_move(edit rng, site)]
+  }
 }
 
 // Returns each move, with the model's refusal of it, and the site that it leaves.
@@ -477,10 +509,10 @@ test "the fixed histories carry and drop each kind of choice, and reach a refres
         kind = if conflict.field is none { "takedown" } else { "field" }
         if refreshed.choices.has(conflict) {
           reached.add("{kind} keeps {side.name}")
-        } else if refreshed.conflicts().has(conflict) {
-          reached.add("{kind} asks again")
-        } else {
+        } else if not refreshed.conflicts().has(conflict) {
           reached.add("{kind} has gone")
+        } else if site.news(site.plans[number], conflict) is [only] {
+          reached.add("{kind} drops {side.name} for a change of {only}")
         }
       }
     }
@@ -488,13 +520,15 @@ test "the fixed histories carry and drop each kind of choice, and reach a refres
 
   expect reached.keys().sorted() == [
     "already_applied",
-    "field asks again",
+    "field drops production for a change of baseline",
+    "field drops staging for a change of baseline",
+    "field drops staging for a change of production",
     "field has gone",
     "field keeps production",
     "field keeps staging",
     "no_such_record",
     "not_found",
-    "takedown asks again",
+    "takedown drops staging for a change of production",
     "takedown has gone",
     "takedown keeps production",
     "takedown keeps staging",

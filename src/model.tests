@@ -284,11 +284,16 @@ fn Plan.resolve(edit self, choices: [Choice]) {
   if @choices != earlier { @version += 1 }
 }
 
-// Production has what it had when the plan was prepared, in the place of this conflict.
-fn Site.has_same_edit(self, plan: Plan, conflict: Conflict) -> Bool {
+// Returns what has changed in the place of this conflict since the plan was prepared.
+pub fn Site.news(self, plan: Plan, conflict: Conflict) -> List<Text> {
   (was, now) = (plan.seen[conflict.record], @records[conflict.record])
-  name = conflict.field else return was.takedowns == now.takedowns
-  was.production.fields.get(name) == now.production.fields.get(name)
+  name = conflict.field else return if was.takedowns == now.takedowns { [] } else { ["production"] }
+  (shown, current) = (was.shown(name, none), now.shown(name, none))
+  var changed = List<Text>()
+  if shown.baseline != current.baseline { changed.push("baseline") }
+  if shown.staging != current.staging { changed.push("staging") }
+  if shown.production != current.production { changed.push("production") }
+  changed
 }
 
 fn Site.refresh(edit self, number: Int) {
@@ -299,7 +304,10 @@ fn Site.refresh(edit self, number: Int) {
   latest = @plans.size - 1
   conflicts = @plans[latest].conflicts()
   @plans[latest].choices = earlier.choices.filter((conflict, side) => {
-    conflicts.has(conflict) and (side is :production or @has_same_edit(earlier, conflict))
+    news = @news(earlier, conflict)
+    conflicts.has(conflict)
+      and not news.has("baseline")
+      and (side is :production or not news.has("production"))
   })
 }
 

@@ -31,7 +31,8 @@ spec fn is_refreshed(earlier: Step?, fresh: Step?, step: Step?) -> Bool {
     and every field: FieldName? { now.choice(field) == carried_choice(was, made, field) }
 }
 
-// An emergency edit is overwritten only if a publisher was shown that value, and chose staging.
+// An emergency edit is overwritten only if a publisher was shown that value against that baseline,
+// and chose staging.
 spec fn loses_no_unseen_edit(earlier: Step?, step: Step) -> Bool {
   opaque
 
@@ -41,6 +42,7 @@ spec fn loses_no_unseen_edit(earlier: Step?, step: Step) -> Bool {
       or step.outcome(name) == live
       or (earlier is some(was)
         and was.before.fields.get(name) == live
+        and was.before.baseline.get(name) == step.before.baseline.get(name)
         and was.choices.get(name) == :staging)
   }
 }
