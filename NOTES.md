@@ -87,6 +87,8 @@
 - A choice carries over if its record and field still have a conflict, whatever staging's value is
   now, and even if the record is skipped. The others are dropped, and no later refresh of the new
   plan brings them back.
+- A field's choice carries over only if its baseline is what the old plan showed. So one that was
+  used by an applied plan holds again only once that's reversed.
 - A choice of `staging` carries over only if production has the value that the old plan showed, even
   if that was changed and changed back. A choice of `production` doesn't depend on the value.
 - A choice to bring a record back carries over unless the record has been taken down again. A

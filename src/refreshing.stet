@@ -13,9 +13,14 @@ spec fn has_same_edit(earlier: Step, step: Step, field: FieldName?) -> Bool {
   now.fields.get(name) == was.fields.get(name)
 }
 
-// The earlier choice, if there's still a conflict, and the choice loses no newer emergency edit.
+// The earlier choice, if there's still a conflict against the same baseline, and the choice loses
+// no newer emergency edit.
 spec fn carried_choice(earlier: Step, step: Step, field: FieldName?) -> Side? {
-  holds = earlier.choice(field) == :production or has_same_edit(earlier, step, field)
+  holds = (earlier.choice(field) == :production or has_same_edit(earlier, step, field))
+    and if field is some(name) {
+      step.before.baseline.get(name) == earlier.before.baseline.get(name)
+    }
+
   if step.has_conflict(field) and holds { earlier.choice(field) } else { none }
 }
 
@@ -101,6 +106,8 @@ fn carry_choices(earlier: Step, edit step: Step) {
         == if _rest.has(each) { none } else { carried_choice(earlier, old step, each) }
     }
 
+    // Once the baseline has moved, even the same value is another edit.
+    if step.before.baseline.get(name) != earlier.before.baseline.get(name) { continue }
     if side is :production or step.before.fields.get(name) == earlier.before.fields.get(name) {
       _ = step.choose(name, side)
     }
