@@ -317,3 +317,26 @@ test "neither side's choice carries over once copying back has moved the baselin
     expect_one_conflict(refresh(pat, plan), page, "title")
   })
 }
+
+test "a choice of production doesn't throw away a later rewrite in staging" {
+  with_server(() => {
+    pat = add_member("pat", :publisher)
+    (page, staged) = page_in_conflict(pat)
+    set(pat, staged, `{"title":"Welcom"}`)
+    first = prepare(pat, [staged])
+    _ = choose(pat, first, page, "title", "production")
+    set(pat, staged, field("title", each(`"A rewrite"`, "null")))
+    rewritten = fields_of(pat, staged)
+
+    made = refresh(pat, first)
+    expect_one_conflict(made, page, "title")
+    expect_refusal(apply(pat, plan_path(made)), "unresolved", [page])
+    expect copy_back_now(pat, [page]).json_at("conflicts") == made.json_at("conflicts")
+    expect fields_of(pat, staged) == rewritten
+
+    set(pat, staged, `{"title":"Welcom"}`)
+    set(pat, page, `{"title":"Hello!"}`)
+    expect apply(pat, plan_path(refresh(pat, first))).status() == 200
+    expect fields_of(pat, page) == `{"title":"Hello!"}`
+  })
+}
