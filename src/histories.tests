@@ -179,14 +179,17 @@ fn any_outdated_choice(edit rng: Rng, site: Site, at: Int) -> List<Move> {
     :resolve(number, [Choice { conflict, side: pick(edit rng, Side.all) }]),
   ]
 
-  // Another plan moves the baseline, and then both sides go back to what they had.
+  // A plan or a copy-back moves the baseline, and then both sides go back to what they had.
   if rng.below(2) == 0 {
-    moves.extend([
-      Move.edit_draft(at, name, other),
-      :hotfix(at, name, other),
-      :prepare([at]),
-      :apply(number + 1),
-    ])
+    moves.extend([Move.edit_draft(at, name, other), :hotfix(at, name, other)])
+    if rng.below(2) == 0 {
+      moves.extend([Move.prepare([at]), :apply(number + 1)])
+    } else {
+      Record { staging, production, .. } = site.records[at]
+      seen = Seen { at, live_version: production.version + 2, staging_version: staging.version + 2 }
+      moves.push(:copy_back([seen], []))
+    }
+
     moves.extend([Move.edit_draft(at, name, staged), :hotfix(at, name, live)])
   }
 
@@ -195,13 +198,29 @@ fn any_outdated_choice(edit rng: Rng, site: Site, at: Int) -> List<Move> {
   moves + [Move.refresh(number)]
 }
 
+// Refreshes a choice for a record that's down, after another plan has brought it back for a while.
+fn any_second_takedown(edit rng: Rng, site: Site, at: Int) -> List<Move> {
+  (number, conflict) = (site.plans.size, Conflict { record: at, field: none })
+  [
+    :take_down(at),
+    :prepare([at]),
+    :resolve(number, [Choice { conflict, side: pick(edit rng, Side.all) }]),
+    :prepare([at]),
+    :resolve(number + 1, [Choice { conflict, side: :staging }]),
+    :apply(number + 1),
+    :take_down(at),
+    :refresh(number),
+  ]
+}
+
 // Mostly returns one move, and sometimes a run of them that chance would seldom put together.
 fn any_moves(edit rng: Rng, site: Site) -> List<Move> {
   drafts = site.positions((_, record) => not record.staging.is_deleted)
   live = site.positions((_, record) => record.production.is_live)
-  match rng.below(40) {
+  match rng.below(50) {
     0 if not drafts.is_empty() => any_correction(edit rng, site, pick(edit rng, drafts))
     1 if not live.is_empty() => any_outdated_choice(edit rng, site, pick(edit rng, live))
+    2 if not live.is_empty() => any_second_takedown(edit rng, site, pick(edit rng, live))
     else => [any_move(edit rng, site)]
   }
 }
@@ -521,6 +540,7 @@ test "the fixed histories carry and drop each kind of choice, and reach a refres
   expect reached.keys().sorted() == [
     "already_applied",
     "field drops production for a change of baseline",
+    "field drops production for a change of staging",
     "field drops staging for a change of baseline",
     "field drops staging for a change of production",
     "field has gone",

@@ -304,10 +304,9 @@ fn Site.refresh(edit self, number: Int) {
   latest = @plans.size - 1
   conflicts = @plans[latest].conflicts()
   @plans[latest].choices = earlier.choices.filter((conflict, side) => {
-    news = @news(earlier, conflict)
-    conflicts.has(conflict)
-      and not news.has("baseline")
-      and (side is :production or not news.has("production"))
+    (news, loser) =
+      (@news(earlier, conflict), if side is :staging { "production" } else { "staging" })
+    conflicts.has(conflict) and not news.has("baseline") and not news.has(loser)
   })
 }
 

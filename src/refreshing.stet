@@ -1,5 +1,5 @@
 // Makes the steps of a plan that's prepared again from an earlier one.
-import ./content { FieldName, LiveId, StagingId }
+import ./content { FieldName, LiveId, StagingId, Value }
 import ./gather
 import ./merge { Side }
 import ./plan { Step, Steps }
@@ -36,19 +36,25 @@ spec fn is_refreshed(earlier: Step?, fresh: Step?, step: Step?) -> Bool {
     and every field: FieldName? { now.choice(field) == carried_choice(was, made, field) }
 }
 
-// An emergency edit is overwritten only if a publisher was shown that value against that baseline,
-// and chose staging.
+spec fn value_on(side: Side, step: Step, name: FieldName) -> Value<LiveId>? {
+  if side is :staging { step.staged.get(name) } else { step.before.fields.get(name) }
+}
+
+// A change on either side is given up only if a publisher was shown that value, against that
+// baseline, and chose the other side. Otherwise it goes live, or its conflict is open.
 spec fn loses_no_unseen_edit(earlier: Step?, step: Step) -> Bool {
   opaque
 
-  every name: FieldName {
-    live = step.before.fields.get(name)
-    live == step.before.baseline.get(name)
-      or step.outcome(name) == live
+  every name: FieldName, side: Side {
+    (value, baseline) = (value_on(side, step, name), step.before.baseline.get(name))
+    value == baseline
+      or step.outcome(name) == value
+      or (side is :staging and step.is_open(name))
       or (earlier is some(was)
-        and was.before.fields.get(name) == live
-        and was.before.baseline.get(name) == step.before.baseline.get(name)
-        and was.choices.get(name) == :staging)
+        and value_on(side, was, name) == value
+        and was.before.baseline.get(name) == baseline
+        and was.choices.get(name) is some(chosen)
+        and chosen != side)
   }
 }
 
