@@ -1,12 +1,5 @@
 # Notes
 
-## Open questions about the spec
-
-- **Should a choice of `staging` carry over a newer emergency edit?** The ticket matches choices by
-  record and field alone. But nobody chose to overwrite an edit that came after the old plan, so that
-  would break rules 1 and 12. Taken as no: if production now has another value for the field, or the
-  record came back and was taken down again, the refreshed plan leaves that conflict open.
-
 ## Rules that must always hold
 
 1. A field that was changed only in production keeps its production value, through any number of
@@ -32,7 +25,9 @@
 13. A copy-back is carried out whole or not at all, even if the server crashes or its disk fails.
 14. Refreshing a plan changes nothing in staging, in production or in the old plan.
 15. A refreshed plan lists just the records that preparing the same selection anew would.
-16. Whoever runs the server can shut out any member.
+16. A field's choice that's carried over gives up only the value that the old plan showed, against
+    the same baseline.
+17. Whoever runs the server can shut out any member.
 
 ## Other rules
 
@@ -84,13 +79,13 @@
   target, and as `broken_link` if the target is already down.
 
 **Refreshing a plan**
-- A choice carries over if its record and field still have a conflict, whatever staging's value is
-  now, and even if the record is skipped. The others are dropped, and no later refresh of the new
-  plan brings them back.
-- A field's choice carries over only if its baseline is what the old plan showed. So one that was
-  used by an applied plan holds again only once that's reversed.
-- A choice of `staging` carries over only if production has the value that the old plan showed, even
-  if that was changed and changed back. A choice of `production` doesn't depend on the value.
+- A choice can carry over if its record and field still have a conflict, even if the record is
+  skipped. The others are dropped, and no later refresh of the new plan brings them back.
+- A field's choice carries over only if the baseline and the losing side's value are what the old plan
+  showed, even if they were changed and changed back. The chosen side's value may differ. So a choice
+  that an applied plan has used holds again once that's reversed.
+- A plan keeps the choices that it was saved with, even if an earlier release carried them over.
+- A choice to keep a record down always carries over.
 - A choice to bring a record back carries over unless the record has been taken down again. A
   reversal isn't a takedown. If a release without refreshing took the record down, any two changes to
   it in production since the old plan count as one, since that release didn't save when it happened.

@@ -116,9 +116,9 @@ production, and an **admin** can also manage members.
   means that the record was taken down in production, and choosing `staging` brings it back.
 - **Refreshing** a plan that hasn't been applied makes a new one of its selected records as they are
   now, and replies as `POST /plans` does. The old plan stays as it is. Its choices carry over by
-  record and field, wherever there's still a conflict. But a choice of `staging` doesn't cover a newer
-  emergency edit: if production has another value for the field, or the record was taken down again,
-  that conflict is open.
+  record and field, wherever there's still a conflict. But a choice gives up only what the old plan
+  showed. So a field's conflict is open again if its baseline has moved, or the side that lost has
+  another value. So is that of a record which was to come back, and has been taken down again.
 - **The differences** are the staging `records` that aren't live, or have fields that differ. Each has
   its `staging_id`, `live_id`, `kind`, `status` (`new`, `live` or `taken_down`), `staging_version`,
   `live_version` if it's live, and those `fields`, sorted by name and shown as in a plan.
@@ -158,9 +158,11 @@ The proofs compare values, so they can't see an edit that was made and then chan
   a live id. A plan's limits are only tested.
 - **Refreshing.** Apart from its choices, the new plan is just what preparing the same selection
   would give. Saving it changes nothing in staging, in production or in an earlier plan.
-  - Its only choices are the old plan's whose conflicts are still there. Each `production` choice is
-    kept. A `staging` choice is kept just if production has the value that the old plan showed, or,
-    for a record that's down, if it hasn't been taken down again.
+  - Its only choices are the old plan's whose conflicts are still there. A field's choice is
+    kept just if its baseline and the losing side's value are what the old plan showed. So no other
+    change, on either side, is given up without a new choice.
+  - A choice to keep a record down is kept. One to bring it back is kept just if it hasn't been taken
+    down again.
   - Recording when a record was taken down is only tested. NOTES.md has the rule for takedowns by an
     earlier release.
 - **Showing.** Each of a plan's records is shown once, with the action that applying it would take,

@@ -5,23 +5,23 @@ import ./merge { Side }
 import ./plan { Step, Steps }
 import ./state { State }
 
-// Production has the emergency edit that the earlier step showed. With no field, that's a takedown.
-// One whose version wasn't saved can't be new if the record has changed only once.
-spec fn has_same_edit(earlier: Step, step: Step, field: FieldName?) -> Bool {
+// What the choice gives up is as the earlier step showed it, and so is the field's baseline. With
+// no field, `staging` gives up a takedown. One whose version wasn't saved can't be new if the
+// record has changed only once.
+spec fn still_holds(earlier: Step, step: Step, field: FieldName?, side: Side) -> Bool {
   (was, now) = (earlier.before, step.before)
-  name = field else return (now.takedown_version else (now.version - 1)) <= was.version
-  now.fields.get(name) == was.fields.get(name)
+  name = field
+    else return side is :production or (now.takedown_version else (now.version - 1)) <= was.version
+  now.baseline.get(name) == was.baseline.get(name) and match side {
+    :staging => now.fields.get(name) == was.fields.get(name)
+    :production => step.staged.get(name) == earlier.staged.get(name)
+  }
 }
 
-// The earlier choice, if there's still a conflict against the same baseline, and the choice loses
-// no newer emergency edit.
+// The earlier choice, if there's still a conflict and the choice still holds.
 spec fn carried_choice(earlier: Step, step: Step, field: FieldName?) -> Side? {
-  holds = (earlier.choice(field) == :production or has_same_edit(earlier, step, field))
-    and if field is some(name) {
-      step.before.baseline.get(name) == earlier.before.baseline.get(name)
-    }
-
-  if step.has_conflict(field) and holds { earlier.choice(field) } else { none }
+  side = earlier.choice(field) else return none
+  if step.has_conflict(field) and still_holds(earlier, step, field, side) { side } else { none }
 }
 
 spec fn has_no_choices(step: Step) -> Bool {
@@ -42,7 +42,7 @@ spec fn value_on(side: Side, step: Step, name: FieldName) -> Value<LiveId>? {
 
 // A change on either side is given up only if a publisher was shown that value, against that
 // baseline, and chose the other side. Otherwise it goes live, or its conflict is open.
-spec fn loses_no_unseen_edit(earlier: Step?, step: Step) -> Bool {
+spec fn loses_no_unseen_change(earlier: Step?, step: Step) -> Bool {
   opaque
 
   every name: FieldName, side: Side {
@@ -66,14 +66,14 @@ pub fn steps_for(state: State, earlier: Steps) -> Steps {
   }
 
   claim if succeeds {
-    every id, step in result { loses_no_unseen_edit(earlier.get(id), step) }
+    every id, step in result { loses_no_unseen_change(earlier.get(id), step) }
   }
 
   // Gathering comes first, so that a record is listed even if the choices skip it.
   var steps = gather.steps_for(state, selection_of(earlier))
   spec fresh = steps
   prove every id, step in fresh {
-    has_no_choices(step) and loses_no_unseen_edit(earlier.get(id), step)
+    has_no_choices(step) and loses_no_unseen_change(earlier.get(id), step)
   }
 
   for id, was in earlier {
@@ -99,11 +99,18 @@ fn selection_of(steps: Steps) -> List<StagingId> {
   steps.filter_map((_, step) => if step.is_selected { step.staging_id } else { none })
 }
 
-// A publisher who chose `staging` gave up the emergency edit that the plan showed them, and not a
-// later one. `choose` drops a choice whose conflict has gone.
+// Returns the change that choosing this side gives up, as the field's baseline and the other side's
+// value. Once the baseline has moved, even the same value is another change.
+fn given_up(step: Step, name: FieldName, side: Side) -> (Value<LiveId>?, Value<LiveId>?) {
+  lost = if side is :staging { step.before.fields.get(name) } else { step.staged.get(name) }
+  (step.before.baseline.get(name), lost)
+}
+
+// A publisher gave up the change that the plan showed them, and not a later one. `choose` drops a
+// choice whose conflict has gone.
 fn carry_choices(earlier: Step, edit step: Step) {
   proved require has_no_choices(step)
-  claim is_refreshed(earlier, old step, step) and loses_no_unseen_edit(earlier, step)
+  claim is_refreshed(earlier, old step, step) and loses_no_unseen_change(earlier, step)
 
   for name, side in earlier.choices {
     invariant identical(step, Step { ..old step, choices: step.choices })
@@ -112,11 +119,7 @@ fn carry_choices(earlier: Step, edit step: Step) {
         == if _rest.has(each) { none } else { carried_choice(earlier, old step, each) }
     }
 
-    // Once the baseline has moved, even the same value is another edit.
-    if step.before.baseline.get(name) != earlier.before.baseline.get(name) { continue }
-    if side is :production or step.before.fields.get(name) == earlier.before.fields.get(name) {
-      _ = step.choose(name, side)
-    }
+    if given_up(step, name, side) == given_up(earlier, name, side) { _ = step.choose(name, side) }
   }
 
   side = earlier.takedown_choice else return
