@@ -3,7 +3,7 @@ import json
 import tasks
 import server/access_test { Customer }
 import server/request_search
-import server/scenarios { TestClient, kill, start }
+import server/scenarios { TestClient, kill, set_disk_fault, start }
 import ./helpers {
   add_live, add_member, apply, fields_of, live_count, prepare, promote, set, signed_in, choose,
   field, link, live_id, patch, path_of, plan_for, stage, undo, with_server, copy_back_at, seen_now,
@@ -179,6 +179,32 @@ test "whatever fails, a plan is applied and reversed whole or not at all" {
     // A client that got no reply tries again.
     expect apply(applier, plan).status() == 200 and undo(reverser, plan).status() == 200
     expect live_count(pat) == 0
+  })
+}
+
+fn prices_of(client: TestClient, pages: [(Text, Text)]) -> List<Int> {
+  pages.map(((page, _)) => client.get(path_of(page)).int_at("fields.price"))
+}
+
+test "a reversal that the disk has no room for gets 507, and changes nothing" {
+  with_server(() => {
+    pat = if each(false, true) { signed_in("admin") } else { add_member("pat", :publisher) }
+    pages = List.filled_by(8, _ => add_live(pat, `{"price":100}`))
+    for (_, staged) in pages { set(pat, staged, `{"price":1}`) }
+    plan = promote(pat, pages.map(page => page.1))
+    for (page, _) in pages {
+      set(pat, page, field("terms", json.quote("x".repeat(490_000))))
+    }
+
+    set_disk_fault(:full)
+    expect undo(pat, plan).status() == 507
+    expect prices_of(pat, pages) == List.filled(8, 1)
+
+    set_disk_fault(:ok)
+    kill()
+    start([])
+    expect prices_of(pat, pages) == List.filled(8, 1)
+    expect undo(pat, plan).status() == 200 and prices_of(pat, pages) == List.filled(8, 100)
   })
 }
 

@@ -10,6 +10,8 @@ PASSWORD = "a long password"
 
 
 class Server:
+    patience = 60  # seconds
+
     def __init__(self, folder, **settings):
         self.env = dict(os.environ, DATA=folder, ADMIN_NAME="admin", ADMIN_PASSWORD=PASSWORD) | settings
         self.headers = {"content-type": "application/json"}
@@ -32,13 +34,23 @@ class Server:
         self.process.kill()
         self.process.wait()
 
-    def call(self, method, path, body=None, status=200):
-        connection = http.client.HTTPConnection("127.0.0.1", int(os.environ["PORT"]), timeout=60)
+    def restart(self, **settings):
+        self.kill()
+        self.env |= settings
+        self.start()
+
+    def send(self, method, path, body=None):
+        """Returns the reply's status and its body."""
+        connection = http.client.HTTPConnection("127.0.0.1", int(os.environ["PORT"]), timeout=self.patience)
         connection.request(method, path, None if body is None else json.dumps(body), self.headers)
         reply = connection.getresponse()
         text = reply.read()
         connection.close()
-        assert reply.status == status, f"{method} {path}: {reply.status} {text[:300]}"
+        return reply.status, text
+
+    def call(self, method, path, body=None, status=200):
+        replied, text = self.send(method, path, body)
+        assert replied == status, f"{method} {path}: {replied} {text[:300]}"
         return json.loads(text) if text else None
 
     def timed(self, method, path, body=None, status=200):

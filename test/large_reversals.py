@@ -1,5 +1,7 @@
 #!/usr/bin/env python3
 """Reverses plans whose records have grown since, far past the limit on a plan's size."""
+import random
+
 from harness import Server
 
 
@@ -23,13 +25,8 @@ def copy_back(server, pages, at_once):
 
 
 def expect_live(server, pages, fields):
-    """Checks the pages before and after a restart."""
-    for is_restarted in [False, True]:
-        if is_restarted:
-            server.kill()
-            server.start()
-        for page in pages:
-            assert server.live_fields(page["live_id"]) == fields
+    for page in pages:
+        assert server.live_fields(page["live_id"]) == fields
 
 
 def reverse_grown(server, count, fields, copied_at_once=None):
@@ -38,6 +35,8 @@ def reverse_grown(server, count, fields, copied_at_once=None):
     if copied_at_once:
         copy_back(server, pages, copied_at_once)
     server.timed("POST", f"{plan}/reverse")
+    expect_live(server, pages, dict(fields, price=100))
+    server.restart()
     expect_live(server, pages, dict(fields, price=100))
 
 
@@ -49,7 +48,42 @@ def largest_records(server):
     reverse_grown(server, 150, {"terms": "x" * 490_000})
 
 
-for case in [copied_back, largest_records]:
-    print(case.__name__, flush=True)
-    with Server(case.__name__) as running:
-        case(running)
+def most_fields(server, count=300):
+    reverse_grown(server, count, {f"{n:0100}": 1 for n in range(2_450)})
+
+
+def most_links(server, count=400):
+    targets = server.stage(4_900)
+    server.promote(targets)
+    reverse_grown(server, count, {"items": [{"link": target["live_id"]} for target in targets]})
+
+
+def any_memory(server):
+    """However little memory there is, a reversal is done whole, or gets 507 and changes nothing."""
+    rng = random.Random(1)
+    fields = {"terms": "x" * rng.randint(400_000, 490_000)}
+    pages, plan = mispriced(server, rng.randint(170, 200))
+    grow(server, pages, fields)
+
+    megabytes, refusals = 144, 0
+    while True:
+        server.restart(STET_MEMORY=f"{megabytes}M")
+        status, text = server.send("POST", f"{plan}/reverse")
+        if status == 200:
+            break
+        assert status == 507 and megabytes < 512, (megabytes, status, text)
+        assert server.call("GET", plan)["status"] == "applied"
+        expect_live(server, pages, dict(fields, price=1))
+        megabytes, refusals = megabytes + rng.randint(8, 32), refusals + 1
+
+    print(f"  {refusals} refusals, and then done with {megabytes} MB", flush=True)
+    assert refusals > 0
+    server.restart()
+    expect_live(server, pages, dict(fields, price=100))
+
+
+if __name__ == "__main__":
+    for case in [copied_back, largest_records, most_fields, most_links, any_memory]:
+        print(case.__name__, flush=True)
+        with Server(case.__name__) as running:
+            case(running)
