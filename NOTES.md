@@ -16,7 +16,7 @@
 8. While the disk has room, the size of past plans never stops a promotion, a reversal or an
    emergency edit.
 9. An old plan reads and reverses just as it would have in the release that saved it, also after a
-   restart, except where that would break rule 5.
+   restart, except where that would break rule 5 or refuse it for its size.
 10. Copying back never changes what visitors see.
 11. Copying back loses no unpromoted change in staging, unless a publisher chose `production` for
     that field, at those versions.
@@ -54,7 +54,10 @@
 - A plan is kept for good, unless it's discarded before it's applied.
 - A plan touches every record that it lists, in staging and in production. A record that's already
   live, and that the plan only links to, may be edited meanwhile, but has to be live still.
-- The largest plan holds up an emergency edit for a few seconds at most.
+- The largest plan holds up an emergency edit for a few seconds at most, unless it's being reversed
+  and its records have since grown to hundreds of megabytes.
+- A reversal has no limit on size or time. If memory or the disk has no room for it, it gets 507 and
+  changes nothing.
 - A linked record that's already live isn't promoted unless it's selected, even if staging's differs.
 - A record that was gathered only for a link which loses its conflict is skipped.
 - After a conflict is resolved for production, the field counts as changed only in production, until

@@ -69,6 +69,11 @@ for the plan that it's working on, and a refresh for both the old and the new. `
 run out of memory if it has very many fields, or if it follows others within seconds, while the store
 is still writing those out.
 
+A reversal has no limit on size, and its records may have grown since the plan. It needs room for two
+more copies of them and their baselines, within three quarters of `STET_MEMORY`. So 150 pages of
+490,000 bytes need `384M`. With less it gets 507 and changes nothing, so raise the limit and try again.
+Other writes wait for it: 0.4 s for those pages, and 10 to 40 s for 5,000 of the largest records.
+
 A live record also keeps the name of each field that was settled by copying back, even a removed one,
 until a plan promotes that field. Plans hold those names too, and they don't count toward any size.
 
@@ -233,7 +238,12 @@ copy-back is carried out whole or not at all.
   copies back or prepares, refreshes, discards, applies and reverses a plan, and tries each route as
   each role.
 - src/upgrade.tests starts on data from a release that kept plans in memory, with crashes and disk
-  faults, and compares each plan with that release's reply. It also goes on working with them.
+  faults, and compares each plan with that release's reply. It also goes on working with them, and
+  with a correction that a later release saved.
+- src/accounts.tests takes random teams through restarts, changes of role and removals, and then has a
+  new admin shut them all out. test/old_admins.py does that to an earlier release's admins.
+- test/large_reversals.py reverses plans whose records have grown, and under too little memory.
+  slow/largest_reversals.py does it for 5,000 of the largest records, and isn't run with the others.
 - test/past_plans.py gives the built server more plans, in each state, than its memory could hold.
 - test/largest.py runs the largest plans through the built server. Each request took about a second
   at most when it was last measured. It also checks that a link's cost doesn't grow with its

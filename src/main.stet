@@ -45,9 +45,12 @@ fn main() {
     logged_params: ["id"],  // The log shows each write's :id, so it mustn't be a secret.
   }
 
+  // A reversal is one change of any size. The other routes have limits of their own.
+  store_options = saved_state.Options { max_change_bytes: system.no_limit }
+
   // Check the settings first, since opening the data may upgrade it, and that can't be undone.
   http_config.validate(host)
-  with saved_state.Store = saved_state_disk.open(database) {
+  with saved_state.Store = saved_state_disk.open(database, store_options) {
     level = roles.level_above(database.members().list().items.map(member => member.role))
     members.add_admin_from_env("ADMIN_NAME", "ADMIN_PASSWORD", database, role: level)
     cores.each(config.core_count(port), _ => {

@@ -1,6 +1,7 @@
 // The routes for plans.
 import error
 import json { Json }
+import system
 import server/http { Created, Reply, Request, Response }
 import server/saved_state { Tx }
 import server/verbs { Verbs }
@@ -26,8 +27,12 @@ pub fn add_routes(edit router: http.Router<Text>) {
     group.write("POST /plans/:id/refresh", refresh)
     group.write("POST /plans/:id/resolve", resolve)
     group.write("POST /plans/:id/apply", apply)
-    group.write("POST /plans/:id/reverse", reverse_plan)
   })
+
+  // A plan's records may have grown to any size since it was applied. With a `time_limit`, `cpu`
+  // only limits how long the request goes without giving others a turn.
+  unlimited = http.Options { cpu: 60s, memory: system.no_limit, time_limit: forever }
+  router.with(unlimited, group => group.write("POST /plans/:id/reverse", reverse_plan))
 }
 
 data PlansView is Json { plans: List<Summary>, next: Text? }

@@ -33,5 +33,16 @@ pub fn respond(request: Request, failure: error.Error) -> Response {
     return http.json(failure.status, json.encode(view))
   }
 
+  // The library says 503 if memory runs out and most of it is in use elsewhere, as by the store.
+  if request.route() == "/plans/:id/reverse"
+      and failure.cause is :no_memory
+      and failure.had_no_effect() {
+    full = error.with_client_message(
+      error.new(507, code: "memory"),
+      "memory has no room for the reversal, so nothing was changed",
+    )
+    return http.coded_errors(request, full)
+  }
+
   http.coded_errors(request, failure)
 }

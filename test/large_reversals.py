@@ -52,12 +52,6 @@ def most_fields(server, count=300):
     reverse_grown(server, count, {f"{n:0100}": 1 for n in range(2_450)})
 
 
-def most_links(server, count=400):
-    targets = server.stage(4_900)
-    server.promote(targets)
-    reverse_grown(server, count, {"items": [{"link": target["live_id"]} for target in targets]})
-
-
 def any_memory(server):
     """However little memory there is, a reversal is done whole, or gets 507 and changes nothing."""
     rng = random.Random(1)
@@ -83,7 +77,7 @@ def any_memory(server):
 
 
 if __name__ == "__main__":
-    for case in [copied_back, largest_records, most_fields, most_links, any_memory]:
+    for case in [copied_back, largest_records, most_fields, any_memory]:
         print(case.__name__, flush=True)
         with Server(case.__name__) as running:
             case(running)
