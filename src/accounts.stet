@@ -1,6 +1,7 @@
 // Logging in, and the admin's routes for members. Nobody joins by themselves.
 import error
 import json { Json }
+import settings
 import server/account
 import server/http { Anyone, Created, NoLimit, Reply, Request, Response }
 import server/members { Member }
@@ -20,6 +21,21 @@ pub fn add_routes(edit router: http.Router<Text>) {
     group.write("POST /password", change_password)
     group.write("POST /members", add)
   })
+}
+
+// If ADMIN_NAME is new, adds an admin who outranks every member, and so can shut any of them out.
+pub fn add_admin_from_env() {
+  team = database.members()
+
+  // A name that's taken adds nobody, and the library warns if its member is below this level.
+  is_taken = settings.text("ADMIN_NAME") is some(name) and team.by_name(name) is not none
+  level = if is_taken {
+    Role.admin.level
+  } else {
+    roles.level_above(team.list().items.map(member => member.role))
+  }
+
+  members.add_admin_from_env("ADMIN_NAME", "ADMIN_PASSWORD", database, role: level)
 }
 
 data MemberView is Json { id: Text, name: Text, role: Role }

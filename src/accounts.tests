@@ -192,3 +192,14 @@ test "an admin who strikes back while being removed is still shut out" {
     expect post_page(leaver.client, "production", `{}`).status() == 401
   })
 }
+
+test "a restart warns about ADMIN_NAME only if that isn't an admin" {
+  with_server(() => {
+    _ = (add_member("ed", :editor), add_from_env("operator"))
+    for name in ["operator", "admin", "ed"] {
+      since = scenarios.checkpoint()
+      start_with_admin(name)
+      expect since.was_logged("no working admin") == (name == "ed")
+    }
+  })
+}

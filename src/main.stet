@@ -51,8 +51,7 @@ fn main() {
   // Check the settings first, since opening the data may upgrade it, and that can't be undone.
   http_config.validate(host)
   with saved_state.Store = saved_state_disk.open(database, store_options) {
-    level = roles.level_above(database.members().list().items.map(member => member.role))
-    members.add_admin_from_env("ADMIN_NAME", "ADMIN_PASSWORD", database, role: level)
+    accounts.add_admin_from_env()
     cores.each(config.core_count(port), _ => {
       http.serve(
         host,
