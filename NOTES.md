@@ -38,10 +38,12 @@
   record that another links to can't be deleted or taken down.
 - Text, a label or a field's name that has a staging id in it is refused, in both environments,
   since only links are translated. An id counts only as it's issued, and not in capitals or escaped.
+  A draft's live id in a text goes live as it is, and doesn't bring the draft along.
 - A staging record's live id is reserved when it's made, and never changes.
 - A record that's made in production gets a copy in staging at once. Later emergency edits reach
   staging only when a publisher copies them back.
-- A staging record can't be deleted while it's live.
+- A staging record can't be deleted while it's live. Any member may delete one that's down, and then
+  no plan can bring it or its emergency edits back.
 - Deletions aren't promoted. Removing a field is, but only a publisher removes a live record, in
   production.
 - Taking a record down is an emergency edit, so each plan that would bring it back has a conflict.
@@ -117,6 +119,7 @@
   way later. Any other attempt on an admin gets 403 `outranked`, even giving them the role `admin`.
 - One who's demoted and made an admin again is an ordinary admin. So is one that `ADMIN_NAME` added
   in a release where no admin could be removed.
+- A query parameter that a route doesn't take is ignored, even a misspelt `?version=`.
 - A record's size is the bytes of its names, texts and labels, plus 100 for each field and each item
   of a list. An edit can't take it over 500,000. A field's name has up to 100 bytes, and a request's
   body up to 1 MiB.

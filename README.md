@@ -49,7 +49,8 @@ api GET /production/records/$live    # The title is "Hello" again.
    It takes effect from their next request, even if they're logged in.
 
 An admin who was added with `ADMIN_NAME` can do steps 2 and 3 to any other admin, except one who was
-added that way later. That needs no restart, unless a release without this added them.
+added that way later. That needs no restart. But one who was added by a release in which no admin
+could be removed is an ordinary admin.
 
 ## Memory and disk
 
@@ -70,9 +71,10 @@ run out of memory if it has very many fields, or if it follows others within sec
 is still writing those out.
 
 A reversal has no limit on size, and its records may have grown since the plan. It needs room for two
-more copies of them and their baselines, within three quarters of `STET_MEMORY`. So 150 pages of
-490,000 bytes need `384M`. With less it gets 507 and changes nothing, so raise the limit and try again.
-Other writes wait for it: 0.4 s for those pages, and 10 to 40 s for 5,000 of the largest records.
+more copies of them and their baselines, within three quarters of `STET_MEMORY`. `384M` is enough
+for 150 pages of 490,000 bytes. With no room, it gets 507 and changes nothing, so raise the limit and
+try again. Other writes wait for it: 0.4 s for those pages, and 10 to 40 s for 5,000 of the largest
+records.
 
 A live record also keeps the name of each field that was settled by copying back, even a removed one,
 until a plan promotes that field. Plans hold those names too, and they don't count toward any size.
@@ -189,6 +191,7 @@ The proofs compare values, so they can't see an edit that was made and then chan
     edit, and so does its baseline if the plan moved that. The other fields stay as they are. A
     settled value that stays is still settled.
   - A record that's down stays down, and records that the plan didn't write are left alone.
+  - That a reversal of any size is saved, or gets 507 if there's no room, is only tested.
 - **Copying back.** It goes ahead only if each named record is live, at both of the given versions.
   Visitors see no change, and every other record is left alone.
   - Staging gets production's value for each field that only production changed, or whose conflict

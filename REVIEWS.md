@@ -1,5 +1,8 @@
 # Reviews
 
+Both bugs below have been fixed, and the owner has settled every question. NOTES.md has the rules as
+they are today.
+
 ## 2027-01-07, at b544cef
 
 Tried on the built server: odd values, names and queries; each publisher's route as an editor and a
