@@ -64,8 +64,7 @@ test "a password that's refused is told the limit, and no records are named" {
 data Person { name: Text, path: Text, client: TestClient, role: Role?, is_from_env: Bool }
 
 fn person(name: Str, role: Role, is_from_env: Bool) -> Person {
-  login = json.object().put("name", name).put("password", "{name} password").finish()
-  reply = anonymous().post("/login", login)
+  reply = helpers.log_in(name)
   expect reply.text_at("role") == role.name
   client = as_user(name).with_login(reply)
   Person { name, path: "/members/{reply.text_at("id")}", client, role, is_from_env }

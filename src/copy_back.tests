@@ -1,8 +1,8 @@
 import server/scenarios { TestClient, kill, start }
 import ./helpers {
   add_live, add_member, changes, choice, column, copy_back_at, copy_back_now, expect_refusal, field,
-  fields_of, live_id, path_of, plan_for, prepare, promote, promoted_page, seen_now, set, stage,
-  undo, version_of, with_server,
+  fields_of, live_id, plan_choosing, plan_for, prepare, promote, promoted_page, seen_now, set,
+  stage, take_down, undo, version_of, with_server,
 }
 
 with scenarios
@@ -119,7 +119,7 @@ test "a copy-back is refused whole, and one that's carried out makes a waiting p
     }
 
     expect_refusal(copy_back_now(pat, [a, b], [misfit]), "no_such_conflict", [a])
-    expect pat.delete(path_of(b)).status() == 204
+    take_down(pat, b)
     expect_refusal(copy_back_at(pat, read_earlier), "no_such_record", [b])
     expect copy_back_at(pat, read_earlier + read_earlier).status() == 400
     expect fields_of(pat, staged_a) == `{"phone":"111"}`
@@ -155,8 +155,7 @@ test "a settled value that a reversal leaves stays settled, and still stops an e
     (first, page) = (promote(pat, [staged]), live_id(pat, staged))
     set(pat, staged, `{"title":"Hello","phone":"222"}`)
     set(pat, page, `{"phone":"999"}`)
-    second = prepare(pat, [staged])
-    _ = helpers.choose(pat, second, page, "phone", "production")
+    second = plan_choosing(pat, staged, "phone", "production")
     expect helpers.apply(pat, second).status() == 200
     expect copy_back_now(pat, [page]).json_at("settled") == listing(page, ["phone"])
 

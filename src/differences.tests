@@ -1,21 +1,13 @@
 import server/scenarios { TestClient }
 import ./helpers {
-  add_live, add_member, changes, column, field, link, live_id, path_of, plan_for, promote, set,
-  stage, undo, with_server,
+  add_live, add_member, changes, column, field, link, live_id, paged_column, plan_for, promote, set,
+  stage, take_down, undo, with_server,
 }
 
 with scenarios
 
-// Follows `next` to the end, and returns the staging ids.
 fn listed(client: TestClient, query: Str) -> List<Text> {
-  var ids = List<Text>(), cursor: Text? = ""
-  while cursor is some(from) {
-    page = client.get("/differences?{query}&from={from}")
-    ids.append(column(page, "staging_id"))
-    cursor = json.parse(page.body).at("next").opt_text()
-  }
-
-  ids
+  paged_column(client, "/differences?{query}", "staging_id")
 }
 
 test "the differences list what's new, edited or taken down, by side and in pages" {
@@ -25,7 +17,7 @@ test "the differences list what's new, edited or taken down, by side and in page
     _ = promote(pat, [a, b, c, d])
     set(ed, a, `{"phone":"222"}`)
     set(pat, live_id(pat, b), `{"phone":"999"}`)
-    expect pat.delete(path_of(live_id(pat, c))).status() == 204
+    take_down(pat, live_id(pat, c))
 
     all = ed.get("/differences")
     expect column(all, "staging_id") == [a, b, c, e]

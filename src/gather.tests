@@ -1,8 +1,8 @@
 import json
 import server/scenarios
 import ./helpers {
-  add_live, add_member, column, expect_refusal, field, link, live_count, path_of, plan_for, set,
-  stage, with_server,
+  add_live, add_member, column, expect_refusal, field, link, live_count, plan_for, set, stage,
+  take_down, with_server,
 }
 
 with scenarios
@@ -43,7 +43,7 @@ test "a link that an emergency edit removed doesn't bring its target back" {
     (offer, _) = add_live(pat, `{}`)
     (menu, staged_menu) = add_live(pat, field("first", link(offer)))
     set(pat, menu, `{"first":null}`)
-    expect pat.delete(path_of(offer)).status() == 204
+    take_down(pat, offer)
     expect column(plan_for(pat, [staged_menu]), "action") == ["unchanged"]
   })
 }

@@ -8,10 +8,12 @@ pub fn with_server(scene: fn()) {
   scenarios.run(main.main, settings: ["ADMIN_NAME=admin", "ADMIN_PASSWORD=admin password"], scene)
 }
 
-pub fn signed_in(name: Str) -> TestClient {
+pub fn log_in(name: Str) -> Reply {
   body = json.object().put("name", name).put("password", "{name} password").finish()
-  as_user(name).with_login(anonymous().post("/login", body))
+  anonymous().post("/login", body)
 }
+
+pub fn signed_in(name: Str) -> TestClient { as_user(name).with_login(log_in(name)) }
 
 pub fn add_member(name: Str, role: Role) -> TestClient {
   body = json.object().put("name", name).put("password", "{name} password").put("role", role)
@@ -64,6 +66,10 @@ pub fn add_live(publisher: TestClient, fields: Str) -> (Text, Text) {
   (id, publisher.get("/staging/copies/{id}").text_at("id"))
 }
 
+pub fn take_down(publisher: TestClient, id: Str) {
+  expect publisher.delete(path_of(id)).status() == 204
+}
+
 pub fn live_count(client: TestClient) -> Int {
   client.get("/production/records").int_at("records.size")
 }
@@ -75,6 +81,18 @@ pub fn plan_for(client: TestClient, ids: [Text]) -> Reply {
 // Returns one member of each of a plan's records, which are in the order that they were made.
 pub fn column(plan: Reply, name: Str) -> List<Text> {
   List.filled_by(plan.int_at("records.size"), at => plan.text_at("records.{at}.{name}"))
+}
+
+// Follows a list's `next` to the end, and returns one member of each record. The path has a query.
+pub fn paged_column(client: TestClient, path: Str, name: Str) -> List<Text> {
+  var values = List<Text>(), cursor: Text? = ""
+  while cursor is some(from) {
+    page = client.get("{path}&from={from}")
+    values.append(column(page, name))
+    cursor = json.parse(page.body).at("next").opt_text()
+  }
+
+  values
 }
 
 // Describes the fields of each record in a plan or the differences, as "a conflict, b
@@ -109,6 +127,15 @@ pub fn promoted_page(publisher: TestClient, fields: Str) -> (Text, Text) {
   (live_id(publisher, staged), staged)
 }
 
+// Promotes a page whose title is then "Welcome" in staging and "Hello" in production. Returns its
+// live id and its staging id.
+pub fn page_in_conflict(publisher: TestClient) -> (Text, Text) {
+  (page, staged) = promoted_page(publisher, `{"title":"Hi"}`)
+  set(publisher, staged, `{"title":"Welcome"}`)
+  set(publisher, page, `{"title":"Hello"}`)
+  (page, staged)
+}
+
 // Returns a resolution's JSON. With no field, it resolves the record's having been taken down.
 pub fn choice(record: Str, name: Str?, side: Str) -> Text {
   var resolution = json.object().put("record", record).put("choice", side)
@@ -118,6 +145,20 @@ pub fn choice(record: Str, name: Str?, side: Str) -> Text {
 
 pub fn choose(client: TestClient, plan: Str, record: Str, name: Str?, side: Str) -> Reply {
   client.post("{plan}/resolve", field("resolutions", "[{choice(record, name, side)}]"))
+}
+
+// Prepares a plan of one record, chooses a side for a field or its takedown, and returns its path.
+pub fn plan_choosing(publisher: TestClient, staged: Text, name: Str?, side: Str) -> Text {
+  plan = prepare(publisher, [staged])
+  expect choose(publisher, plan, live_id(publisher, staged), name, side).status() == 200
+  plan
+}
+
+// Promotes a record that was taken down, and returns the plan's path.
+pub fn bring_back(publisher: TestClient, staged: Text) -> Text {
+  plan = plan_choosing(publisher, staged, none, "staging")
+  expect apply(publisher, plan).status() == 200
+  plan
 }
 
 pub fn undo(client: TestClient, plan: Str) -> Reply { client.post("{plan}/reverse", "") }

@@ -5,9 +5,9 @@ import server/access_test { Customer }
 import server/request_search
 import server/scenarios { TestClient, kill, set_disk_fault, start }
 import ./helpers {
-  add_live, add_member, apply, fields_of, live_count, prepare, promote, set, signed_in, choose,
-  field, link, live_id, patch, path_of, plan_for, stage, undo, with_server, copy_back_at, seen_now,
-  version_of, plan_path, refresh,
+  add_live, add_member, apply, choice, choose, copy_back_at, field, fields_of, link, live_count,
+  page_in_conflict, patch, path_of, plan_choosing, plan_for, plan_path, prepare, promote, refresh,
+  seen_now, set, signed_in, stage, undo, version_of, with_server,
 }
 
 with scenarios
@@ -18,16 +18,6 @@ fn stage_circle(client: TestClient) -> (Text, Text) {
   second = stage(client, field("next", link(first)))
   set(client, first, field("next", link(second)))
   (first, second)
-}
-
-// Prepares a plan in which staging wins a conflict, and returns its page's live id and its path.
-fn plan_that_overwrites(publisher: TestClient) -> (Text, Text) {
-  (page, staged) = add_live(publisher, `{"a":1}`)
-  set(publisher, staged, `{"a":2}`)
-  set(publisher, page, `{"a":3}`)
-  plan = prepare(publisher, [staged])
-  _ = choose(publisher, plan, page, "a", "staging")
-  (page, plan)
 }
 
 test "when publishers apply overlapping plans at once, only one gets through" {
@@ -63,44 +53,44 @@ test "an emergency edit that races with a promotion or a reversal is never lost"
 test "a choice that races with applying a plan is either refused or stops it" {
   with_server(() => {
     (pat, sam) = (add_member("pat", :publisher), add_member("sam", :publisher))
-    (page, staged) = add_live(pat, `{"a":1}`)
-    set(pat, staged, `{"a":2}`)
-    set(pat, page, `{"a":3}`)
+    (page, staged) = page_in_conflict(pat)
     plan = prepare(pat, [staged])
-    seen = choose(pat, plan, page, "a", "production").int_at("version")
+    seen = choose(pat, plan, page, "title", "production").int_at("version")
     statuses = simulate(only: [], () => tasks.map_index(2, i => {
-      if i == 0 { return choose(sam, plan, page, "a", "staging").status() }
+      if i == 0 { return choose(sam, plan, page, "title", "staging").status() }
       pat.post("{plan}/apply?version={seen}", "").status()
     }))
 
-    expect statuses.sorted() == [200, 409] and fields_of(pat, page) == `{"a":3}`
+    expect statuses.sorted() == [200, 409] and fields_of(pat, page) == `{"title":"Hello"}`
   })
 }
 
 test "an emergency edit that races with refreshing and applying a plan is never lost" {
   with_server(() => {
     (pat, sam) = (add_member("pat", :publisher), add_member("sam", :publisher))
-    (page, plan) = plan_that_overwrites(pat)
+    (page, staged) = page_in_conflict(pat)
+    plan = plan_choosing(pat, staged, "title", "staging")
     statuses = simulate(only: [], () => tasks.map_index(3, i => {
-      if i == 0 { return patch(sam, page, `{"a":4}`).status() }
+      if i == 0 { return patch(sam, page, `{"title":"Recall"}`).status() }
       apply(pat, plan_path(refresh(pat, plan))).status()
     }))
 
-    expect statuses[0] == 200 and fields_of(pat, page) == `{"a":4}`
-    expect pat.get("/plans").int_at("plans.size") == 3
+    expect statuses[0] == 200 and fields_of(pat, page) == `{"title":"Recall"}`
+    expect pat.get("/plans").int_at("plans.size") == 4
   })
 }
 
 test "a plan that's refreshed as it's discarded gives all of its choices, or no plan" {
   with_server(() => {
     (pat, sam) = (add_member("pat", :publisher), add_member("sam", :publisher))
-    (_, plan) = plan_that_overwrites(pat)
+    (_, staged) = page_in_conflict(pat)
+    plan = plan_choosing(pat, staged, "title", "staging")
     replies = simulate(only: [], () => tasks.map_index(2, i => {
       if i == 0 { sam.delete(plan) } else { refresh(pat, plan) }
     }))
 
     expect replies[0].status() == 204
-    expect (replies[1].status(), pat.get("/plans").int_at("plans.size")) is (201, 1) | (404, 0)
+    expect (replies[1].status(), pat.get("/plans").int_at("plans.size")) is (201, 2) | (404, 1)
     if replies[1].status() == 201 {
       expect pat.get(plan_path(replies[1])).text_at("records.0.fields.0.choice") == "staging"
     }
@@ -227,7 +217,8 @@ test "whatever fails, a plan is prepared and discarded along with all of its rec
 test "whatever fails, a plan is refreshed along with its choices, and only once for a key" {
   with_server(() => {
     pat = add_member("pat", :publisher)
-    (_, plan) = plan_that_overwrites(pat)
+    (_, staged) = page_in_conflict(pat)
+    plan = plan_choosing(pat, staged, "title", "staging")
     (before, refresher) = (pat.get(plan).body, pat.with_header("idempotency-key", "f"))
     reply = simulate(() => refresh(refresher, plan))
     if reply.end is :status(201) { expect pat.get(plan_path(reply)).body == reply.body }
@@ -235,7 +226,7 @@ test "whatever fails, a plan is refreshed along with its choices, and only once 
     // A client that got no reply tries again.
     made = plan_path(refresh(refresher, plan))
     expect pat.get(made).text_at("records.0.fields.0.choice") == "staging"
-    expect pat.get("/plans").int_at("plans.size") == 2 and pat.get(plan).body == before
+    expect pat.get("/plans").int_at("plans.size") == 3 and pat.get(plan).body == before
   })
 }
 
@@ -273,8 +264,8 @@ fn set_up_team(name: Str) -> Customer {
   set(pat, page, `{"title":"Recall"}`)
   resolved = prepare(ed, [staged])
   for side in ["staging", "production"] { _ = choose(pat, resolved, page, "title", side) }
-  keep = json.object().put("record", page).put("field", "title").put("choice", "production")
-  _ = pat.post("{resolved}/resolve?version=3", field("resolutions", "[{keep.finish()}]"))
+  keep = choice(page, "title", "production")
+  _ = pat.post("{resolved}/resolve?version=3", field("resolutions", "[{keep}]"))
   _ = refresh(pat, resolved)
   _ = pat.post("{prepare(ed, [stage(ed, `{}`)])}/apply?version=1", "")
   _ = ed.delete(path_of(stage(ed, `{}`)))
@@ -285,7 +276,7 @@ fn set_up_team(name: Str) -> Customer {
   (edited, its_copy) = add_live(pat, `{}`)
   set(pat, edited, `{"a":1}`)
   set(ed, its_copy, `{"a":2}`)
-  _ = helpers.copy_back_now(pat, [edited], [helpers.choice(edited, "a", "production")])
+  _ = helpers.copy_back_now(pat, [edited], [choice(edited, "a", "production")])
   _ = spare.post("/logout", "")
 
   Customer {

@@ -1,7 +1,7 @@
 import server/scenarios
 import ./helpers {
   add_live, add_member, choose, column, expect_refusal, field, fields_of, link, live_count, live_id,
-  path_of, promote, set, stage, with_server,
+  plan_choosing, promote, set, stage, take_down, with_server,
 }
 
 with scenarios
@@ -74,10 +74,9 @@ test "a record that was taken down comes back only by choice, and with its emerg
     pat = add_member("pat", :publisher)
     (form, staged_form) = add_live(pat, `{"to":"wrong"}`)
     set(pat, form, `{"to":"right"}`)
-    expect pat.delete(path_of(form)).status() == 204
+    take_down(pat, form)
 
-    alone = helpers.prepare(pat, [staged_form])
-    _ = choose(pat, alone, form, none, "production")
+    alone = plan_choosing(pat, staged_form, none, "production")
     expect helpers.apply(pat, alone).status() == 200 and live_count(pat) == 0
 
     page = stage(pat, field("form", link(staged_form)))

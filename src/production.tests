@@ -1,8 +1,8 @@
 import json
 import server/scenarios
 import ./helpers {
-  add_live, add_member, expect_refusal, field, fields_of, link, live_count, live_id, patch, path_of,
-  post_page, promote, set, stage, with_server,
+  add_live, add_member, expect_refusal, field, fields_of, link, live_count, live_id, paged_column,
+  patch, path_of, post_page, promote, set, stage, with_server,
 }
 
 with scenarios
@@ -20,7 +20,7 @@ test "a record that's made in production gets a copy in staging, with its links 
     expect fields_of(pat, staged_form) == `{"title":"Recall"}`
 
     expect pat.delete(path_of(staged_page)).text_at("error") == "live"
-    expect pat.delete(path_of(page)).status() == 204
+    helpers.take_down(pat, page)
     expect pat.get(path_of(page)).status() == 404 and live_count(pat) == 1
     expect patch(pat, page, `{"a":1}`).status() == 404
     expect pat.delete(path_of(staged_page)).status() == 204
@@ -54,7 +54,7 @@ test "an emergency edit can't point at staging, or leave a link broken" {
 
     (menu, _) = add_live(pat, field("first", link(page)))
     expect_refusal(pat.delete(path_of(page)), "linked_to", [menu])
-    for id in [menu, page] { expect pat.delete(path_of(id)).status() == 204 }
+    for id in [menu, page] { helpers.take_down(pat, id) }
   })
 }
 
@@ -115,15 +115,7 @@ test "paging through production passes over the records that are down" {
   with_server(() => {
     pat = add_member("pat", :publisher)
     ids = List.filled_by(6, _ => add_live(pat, `{}`).0)
-    for at in [0, 1, 3] { expect pat.delete(path_of(ids[at])).status() == 204 }
-
-    var listed = List<Text>(), cursor: Text? = ""
-    while cursor is some(from) {
-      page = json.parse(pat.get("/production/records?limit=2&from={from}").body)
-      for record in page.at("records").items() { listed.push(record.at("id").text()) }
-      cursor = page.at("next").opt_text()
-    }
-
-    expect listed == [ids[2], ids[4], ids[5]]
+    for at in [0, 1, 3] { helpers.take_down(pat, ids[at]) }
+    expect paged_column(pat, "/production/records?limit=2", "id") == [ids[2], ids[4], ids[5]]
   })
 }

@@ -1,7 +1,7 @@
 import server/scenarios { TestClient }
 import ./helpers {
-  add_live, add_member, expect_refusal, field, fields_of, link, live_count, live_id, path_of,
-  prepare, promote, set, stage, undo, with_server, changes, copy_back_now,
+  add_live, add_member, bring_back, changes, copy_back_now, expect_refusal, field, fields_of, link,
+  live_count, live_id, path_of, prepare, promote, set, stage, take_down, undo, with_server,
 }
 
 with scenarios
@@ -81,7 +81,7 @@ test "a live record that a plan only links to may be edited, but not taken down"
       path = prepare(pat, [stage(pat, field("form", link(staged_form)))])
       set(pat, form, `{"a":1}`)
       if is_taken_down {
-        expect pat.delete(path_of(form)).status() == 204
+        take_down(pat, form)
         expect_refusal(helpers.apply(pat, path), "broken_link", [form])
       } else {
         expect helpers.apply(pat, path).status() == 200
@@ -164,7 +164,7 @@ test "a reversal brings back neither a record that was taken down, nor a link to
     set(pat, staged_menu, `{"first":null}`)
     set(pat, staged_offer, `{"a":2}`)
     (for_menu, for_offer) = (promote(pat, [staged_menu]), promote(pat, [staged_offer]))
-    expect pat.delete(path_of(offer)).status() == 204
+    take_down(pat, offer)
 
     expect_refusal(undo(pat, for_menu), "broken_link", [offer])
     expect undo(pat, for_offer).status() == 200 and live_count(pat) == 1
@@ -177,7 +177,7 @@ test "a record that's down keeps its emergency edits when the plan that created 
     staged = stage(pat, `{"title":"Old","phone":"111","banner":"Sale"}`)
     (created, page) = (promote(pat, [staged]), live_id(pat, staged))
     set(pat, page, `{"phone":"999","banner":null}`)
-    expect pat.delete(path_of(page)).status() == 204
+    take_down(pat, page)
     expect undo(pat, created).status() == 200 and live_count(pat) == 0
 
     set(pat, staged, `{"title":"New"}`)
@@ -214,7 +214,7 @@ test "a link that a reversal would restore is called broken, even if the plan wr
     set(pat, staged_menu, `{"first":null}`)
     set(pat, staged_offer, `{"a":2}`)
     path = promote(pat, [staged_menu, staged_offer])
-    expect pat.delete(path_of(offer)).status() == 204
+    take_down(pat, offer)
     expect_refusal(undo(pat, path), "broken_link", [offer])
   })
 }
@@ -269,7 +269,7 @@ test "a record that's down keeps a correction that has its plan's value" {
     pat = add_member("pat", :publisher)
     (page, staged, plans) = promoted_at(pat, [100, 1])
     set(pat, page, `{"price":100}`)
-    expect pat.delete(path_of(page)).status() == 204
+    take_down(pat, page)
     for plan in reverse plans { expect undo(pat, plan).status() == 200 }
 
     found = pat.get("/differences")
@@ -277,9 +277,7 @@ test "a record that's down keeps a correction that has its plan's value" {
     expect found.json_at("records.0.fields")
       == `[{"name":"price","change":"production_only","baseline":1,"staging":1,"production":100}]`
 
-    restoring = prepare(pat, [staged])
-    _ = helpers.choose(pat, restoring, page, none, "staging")
-    expect helpers.apply(pat, restoring).status() == 200
+    _ = bring_back(pat, staged)
     expect fields_of(pat, page) == `{"price":100}`
   })
 }
@@ -322,10 +320,8 @@ test "reversing a plan that brought a record back keeps a correction to a field 
   with_server(() => {
     pat = add_member("pat", :publisher)
     (page, staged, _) = promoted_at(pat, [100])
-    expect pat.delete(path_of(page)).status() == 204
-    restoring = prepare(pat, [staged])
-    _ = helpers.choose(pat, restoring, page, none, "staging")
-    expect helpers.apply(pat, restoring).status() == 200
+    take_down(pat, page)
+    restoring = bring_back(pat, staged)
 
     set(pat, staged, `{"price":1}`)
     mistake = promote(pat, [staged])

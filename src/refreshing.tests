@@ -1,9 +1,9 @@
 import json
 import server/scenarios { Reply, TestClient, kill, start }
 import ./helpers {
-  add_live, add_member, apply, column, expect_refusal, field, link, path_of, plan_path, prepare,
-  choose, fields_of, live_id, promote, promoted_page, refresh, set, stage, undo, with_server,
-  copy_back_now,
+  add_live, add_member, apply, bring_back, choose, column, copy_back_now, expect_refusal, field,
+  fields_of, link, live_id, page_in_conflict, path_of, plan_choosing, plan_path, prepare, promote,
+  promoted_page, refresh, set, stage, take_down, undo, with_server,
 }
 import ./live { Live }
 
@@ -73,14 +73,6 @@ test "a selection that has outgrown a plan is refused, unless one of its records
   })
 }
 
-// Promotes a page whose title is then "Welcome" in staging and "Hello" in production.
-fn page_in_conflict(publisher: TestClient) -> (Text, Text) {
-  (page, staged) = promoted_page(publisher, `{"title":"Hi"}`)
-  set(publisher, staged, `{"title":"Welcome"}`)
-  set(publisher, page, `{"title":"Hello"}`)
-  (page, staged)
-}
-
 fn expect_one_conflict(plan: Reply, record: Str, name: Str?) {
   var conflict = json.object().put("record", record)
   if name is some(named) { conflict = conflict.put("field", named) }
@@ -121,8 +113,7 @@ test "a reworded field keeps its choice, and a new conflict is open" {
     (page, staged) = promoted_page(pat, `{"title":"Hi","phone":"111"}`)
     set(pat, staged, `{"title":"Welcom","phone":"222"}`)
     set(pat, page, `{"title":"Hello"}`)
-    first = prepare(pat, [staged])
-    _ = choose(pat, first, page, "title", "staging")
+    first = plan_choosing(pat, staged, "title", "staging")
     set(pat, staged, `{"title":"Welcome"}`)
     set(pat, page, `{"phone":"999"}`)
 
@@ -141,8 +132,7 @@ test "a choice whose conflict has gone is dropped" {
   with_server(() => {
     pat = add_member("pat", :publisher)
     (page, staged) = page_in_conflict(pat)
-    plan = prepare(pat, [staged])
-    _ = choose(pat, plan, page, "title", "staging")
+    plan = plan_choosing(pat, staged, "title", "staging")
     set(pat, staged, `{"title":"Hi"}`)
 
     made = refresh(pat, plan)
@@ -159,9 +149,8 @@ test "a later emergency edit isn't overwritten by an earlier choice" {
   with_server(() => {
     pat = add_member("pat", :publisher)
     (page, staged) = page_in_conflict(pat)
-    (overwriting, keeping) = (prepare(pat, [staged]), prepare(pat, [staged]))
-    _ = choose(pat, overwriting, page, "title", "staging")
-    _ = choose(pat, keeping, page, "title", "production")
+    overwriting = plan_choosing(pat, staged, "title", "staging")
+    keeping = plan_choosing(pat, staged, "title", "production")
     set(pat, page, field("title", each(`"Recall"`, "null")))
     edited = fields_of(pat, page)
 
@@ -177,8 +166,7 @@ test "a choice of staging still holds if production's value was changed and chan
   with_server(() => {
     pat = add_member("pat", :publisher)
     (page, staged) = page_in_conflict(pat)
-    plan = prepare(pat, [staged])
-    _ = choose(pat, plan, page, "title", "staging")
+    plan = plan_choosing(pat, staged, "title", "staging")
     for title in [`"Recall"`, `"Hello"`] { set(pat, page, field("title", title)) }
     expect apply(pat, plan_path(refresh(pat, plan))).status() == 200
     expect fields_of(pat, page) == `{"title":"Welcome"}`
@@ -191,8 +179,7 @@ test "a draft that a carried choice skips is still listed, so the choice can be 
     (page, staged) = page_in_conflict(pat)
     offer = stage(pat, `{}`)
     set(pat, staged, field("title", link(offer)))
-    plan = prepare(pat, [staged])
-    _ = choose(pat, plan, page, "title", "production")
+    plan = plan_choosing(pat, staged, "title", "production")
 
     made = refresh(pat, plan)
     expect column(made, "staging_id") == [staged, offer]
@@ -201,17 +188,6 @@ test "a draft that a carried choice skips is still listed, so the choice can be 
     expect apply(pat, plan_path(made)).status() == 200
     expect fields_of(pat, page) == field("title", link(live_id(pat, offer)))
   })
-}
-
-fn take_down(publisher: TestClient, id: Str) {
-  expect publisher.delete(path_of(id)).status() == 204
-}
-
-// Prepares a plan of a record that's down, with a choice for that, and returns its path.
-fn plan_choosing(publisher: TestClient, staged: Text, side: Str) -> Text {
-  plan = prepare(publisher, [staged])
-  expect choose(publisher, plan, live_id(publisher, staged), none, side).status() == 200
-  plan
 }
 
 test "the choice for a record that was taken down carries over" {
@@ -236,10 +212,9 @@ test "a later takedown isn't undone by an earlier choice" {
     pat = add_member("pat", :publisher)
     (page, staged) = promoted_page(pat, `{}`)
     take_down(pat, page)
-    (restoring, keeping) =
-      (plan_choosing(pat, staged, "staging"), plan_choosing(pat, staged, "production"))
-    other = plan_choosing(pat, staged, "staging")
-    expect apply(pat, other).status() == 200
+    restoring = plan_choosing(pat, staged, none, "staging")
+    keeping = plan_choosing(pat, staged, none, "production")
+    other = bring_back(pat, staged)
     expect not refresh(pat, keeping).contains("takedown_choice")
 
     take_down(pat, page)
@@ -259,8 +234,8 @@ test "reversals don't spoil a choice to bring a record back" {
     set(pat, staged, `{"a":2}`)
     second = promote(pat, [staged])
     take_down(pat, live_id(pat, staged))
-    (plan, other) = (plan_choosing(pat, staged, "staging"), plan_choosing(pat, staged, "staging"))
-    expect apply(pat, other).status() == 200
+    plan = plan_choosing(pat, staged, none, "staging")
+    other = bring_back(pat, staged)
 
     for reversed in [other, second, first] {
       expect undo(pat, reversed).status() == 200
@@ -280,8 +255,7 @@ test "a choice that was already used doesn't overwrite a second emergency edit" 
   with_server(() => {
     pat = add_member("pat", :publisher)
     (page, staged) = page_in_conflict(pat)
-    first = prepare(pat, [staged])
-    _ = choose(pat, first, page, "title", "staging")
+    first = plan_choosing(pat, staged, "title", "staging")
     expect apply(pat, plan_path(refresh(pat, first))).status() == 200
     set(pat, page, `{"title":"Hello"}`)
     set(pat, staged, `{"title":"Welcome!"}`)
@@ -296,9 +270,9 @@ test "a choice that was already used doesn't overwrite a second emergency edit" 
 test "a choice holds again once the plan that used it is reversed" {
   with_server(() => {
     pat = add_member("pat", :publisher)
-    (page, staged) = page_in_conflict(pat)
-    (first, side) = (prepare(pat, [staged]), each("staging", "production"))
-    _ = choose(pat, first, page, "title", side)
+    (_, staged) = page_in_conflict(pat)
+    side = each("staging", "production")
+    first = plan_choosing(pat, staged, "title", side)
     second = plan_path(refresh(pat, first))
     expect apply(pat, second).status() == 200 and undo(pat, second).status() == 200
     expect column(refresh(pat, first), "fields.0.choice") == [Text(side)]
@@ -309,8 +283,7 @@ test "neither side's choice carries over once copying back has moved the baselin
   with_server(() => {
     pat = add_member("pat", :publisher)
     (page, staged) = page_in_conflict(pat)
-    plan = prepare(pat, [staged])
-    _ = choose(pat, plan, page, "title", each("staging", "production"))
+    plan = plan_choosing(pat, staged, "title", each("staging", "production"))
     set(pat, page, `{"title":"Recall"}`)
     expect copy_back_now(pat, [page], [helpers.choice(page, "title", "staging")]).status() == 200
     set(pat, page, `{"title":"Hello"}`)
@@ -323,8 +296,7 @@ test "a choice of production doesn't throw away a later rewrite in staging" {
     pat = add_member("pat", :publisher)
     (page, staged) = page_in_conflict(pat)
     set(pat, staged, `{"title":"Welcom"}`)
-    first = prepare(pat, [staged])
-    _ = choose(pat, first, page, "title", "production")
+    first = plan_choosing(pat, staged, "title", "production")
     set(pat, staged, field("title", each(`"A rewrite"`, "null")))
     rewritten = fields_of(pat, staged)
 
