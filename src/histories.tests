@@ -458,23 +458,35 @@ test "the server agrees with the model on the fixed histories" {
   compare(u32(each(0..fixed_seeds)))
 }
 
-// Without this, a change to the odds of the moves could leave a case out, and no test would fail.
+// A move, the model's refusal of it, and the site on each side of it.
+data Turn { move: read Move, refusal: Refusal?, before: read Site, after: read Site }
+
+// Visits each turn of the fixed histories. The tests below say what those have to reach, or a
+// change to the odds of the moves could leave a case out, and no test would fail.
+fn each_fixed_turn(visit: fn(Turn)) {
+  empty = Site {}
+  for seed in 0..fixed_seeds {
+    moves = history(seed)
+    for at, (move, refusal, after) in moves {
+      visit(Turn { move, refusal, before: if at == 0 { empty } else { moves[at - 1].2 }, after })
+    }
+  }
+}
+
 test "the fixed histories reach each refusal, each action and mixed choices" {
   set_time_limit(2m)
   var refusals = Set<Text>(), actions = Set<Text>(), has_mixed_choices = false
-  for seed in 0..fixed_seeds {
-    for (move, refusal, site) in history(seed) {
-      if refusal is some(made) {
-        refusals.add(made.code)
-      } else if move is :apply(number) {
-        for record in site.plans[number].shown() {
-          actions.add(record.action)
-          sides = record.fields.filter_map(shown => shown.choice)
-          if sides.has(:staging) and sides.has(:production) { has_mixed_choices = true }
-        }
+  each_fixed_turn(turn => {
+    if turn.refusal is some(made) {
+      refusals.add(made.code)
+    } else if turn.move is :apply(number) {
+      for record in turn.after.plans[number].shown() {
+        actions.add(record.action)
+        sides = record.fields.filter_map(shown => shown.choice)
+        if sides.has(:staging) and sides.has(:production) { has_mixed_choices = true }
       }
     }
-  }
+  })
 
   expect refusals.keys().sorted() == [
     "already_applied", "already_reversed", "broken_link", "edited_since", "linked_to", "live",
@@ -488,23 +500,20 @@ test "the fixed histories reach each refusal, each action and mixed choices" {
 test "the fixed histories copy back each kind of change, and reach each of its 409s" {
   set_time_limit(2m)
   var reached = Set<Text>()
-  for seed in 0..fixed_seeds {
-    moves = history(seed)
-    for at, (move, refusal, _) in moves {
-      :copy_back(named, choices) = move else continue
-      if refusal is some(made) {
-        reached.add(made.code)
-        continue
-      }
+  each_fixed_turn(turn => {
+    :copy_back(named, choices) = turn.move else return
+    if turn.refusal is some(made) {
+      reached.add(made.code)
+      return
+    }
 
-      for choice in choices { reached.add("chose {choice.side.name}") }
-      for record in moves[at - 1].2.differences(none) {
-        if named.any(seen => seen.at == record.live_id) {
-          reached.extend(record.fields.map(shown => shown.change))
-        }
+    for choice in choices { reached.add("chose {choice.side.name}") }
+    for record in turn.before.differences(none) {
+      if named.any(seen => seen.at == record.live_id) {
+        reached.extend(record.fields.map(shown => shown.change))
       }
     }
-  }
+  })
 
   expect reached.keys().sorted() == [
     "chose production", "chose staging", "conflict", "no_such_conflict", "no_such_record",
@@ -515,27 +524,26 @@ test "the fixed histories copy back each kind of change, and reach each of its 4
 test "the fixed histories carry and drop each kind of choice, and reach a refresh's refusals" {
   set_time_limit(2m)
   var reached = Set<Text>()
-  for seed in 0..fixed_seeds {
-    for (move, refusal, site) in history(seed) {
-      :refresh(number) = move else continue
-      if refusal is some(made) {
-        reached.add(made.code)
-        continue
-      }
+  each_fixed_turn(turn => {
+    :refresh(number) = turn.move else return
+    if turn.refusal is some(made) {
+      reached.add(made.code)
+      return
+    }
 
-      refreshed = site.plans[site.plans.size - 1]
-      for conflict, side in site.plans[number].choices {
-        kind = if conflict.field is none { "takedown" } else { "field" }
-        if refreshed.choices.has(conflict) {
-          reached.add("{kind} keeps {side.name}")
-        } else if not refreshed.conflicts().has(conflict) {
-          reached.add("{kind} has gone")
-        } else if site.news(site.plans[number], conflict) is [only] {
-          reached.add("{kind} drops {side.name} for a change of {only}")
-        }
+    site = turn.after
+    refreshed = site.plans[site.plans.size - 1]
+    for conflict, side in site.plans[number].choices {
+      kind = if conflict.field is none { "takedown" } else { "field" }
+      if refreshed.choices.has(conflict) {
+        reached.add("{kind} keeps {side.name}")
+      } else if not refreshed.conflicts().has(conflict) {
+        reached.add("{kind} has gone")
+      } else if site.news(site.plans[number], conflict) is [only] {
+        reached.add("{kind} drops {side.name} for a change of {only}")
       }
     }
-  }
+  })
 
   expect reached.keys().sorted() == [
     "already_applied",
@@ -558,26 +566,23 @@ test "the fixed histories carry and drop each kind of choice, and reach a refres
 test "the fixed histories reverse plans over an emergency edit that has the plan's value" {
   set_time_limit(2m)
   var reached = Set<Text>()
-  for seed in 0..fixed_seeds {
-    moves = history(seed)
-    for at, (move, refusal, _) in moves {
-      :undo(number) = move else continue
-      if refusal is some(made) and made.code != "edited_since" { continue }
-      site = moves[at - 1].2
-      plan = site.plans[number]
-      for (record, after) in plan.writes {
-        (before, now) = (plan.seen[record].production, site.records[record].production)
-        if now.fields != after.fields { continue }
-        for name in field_names.filter(name => site.has_edit_since(plan, record, name)) {
-          if not before.is_live and not before.was_taken_down {
-            reached.add(if now.is_live { "creation" } else { "down" })
-          } else if before.fields.get(name) != after.fields.get(name) {
-            reached.add(if now.is_live { "update" } else { "down" })
-          }
+  each_fixed_turn(turn => {
+    :undo(number) = turn.move else return
+    if turn.refusal is some(made) and made.code != "edited_since" { return }
+    site = turn.before
+    plan = site.plans[number]
+    for (record, after) in plan.writes {
+      (before, now) = (plan.seen[record].production, site.records[record].production)
+      if now.fields != after.fields { continue }
+      for name in field_names.filter(name => site.has_edit_since(plan, record, name)) {
+        if not before.is_live and not before.was_taken_down {
+          reached.add(if now.is_live { "creation" } else { "down" })
+        } else if before.fields.get(name) != after.fields.get(name) {
+          reached.add(if now.is_live { "update" } else { "down" })
         }
       }
     }
-  }
+  })
 
   expect reached.keys().sorted() == ["creation", "down", "update"]
 }
