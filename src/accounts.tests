@@ -2,7 +2,10 @@ import json
 import random { Rng }
 import tasks
 import server/scenarios { TestClient, anonymous, as_user, start }
-import ./helpers { add_member, field, post_page, signed_in, with_server }
+import ./helpers {
+  add_member, apply, field, fields_of, live_id, post_page, prepare, signed_in, stage, with_server,
+}
+import ./main
 import ./roles { Role }
 
 with scenarios
@@ -200,5 +203,32 @@ test "a restart warns about ADMIN_NAME only if that isn't an admin" {
       start_with_admin(name)
       expect since.was_logged("no working admin") == (name == "ed")
     }
+  })
+}
+
+test "a removed member's plan is kept in their name, and isn't a namesake's to discard" {
+  with_server(() => {
+    (admin, ed) = (signed_in("admin"), add_member("ed", :editor))
+    staged = stage(ed, `{"title":"Hi"}`)
+    plan = prepare(ed, [staged])
+    expect admin.delete("/members/{admin.get("/members").text_at("members.1.id")}").status() == 204
+    expect add_member("ed", :editor).delete(plan).status() == 403
+
+    applied = apply(admin, plan)
+    expect applied.status() == 200 and applied.text_at("prepared.name") == "ed"
+    expect fields_of(admin, live_id(admin, staged)) == `{"title":"Hi"}`
+  })
+}
+
+test "restarting with a removed admin's ADMIN_NAME doesn't bring them back" {
+  scenarios.run(main.main, autostart: false, () => {
+    al = add_from_env("al")
+    cy = add_from_env("cy")
+    expect cy.client.delete(al.path).status() == 204
+
+    start_with_admin("al")
+    expect helpers.log_in("al").status() == 401
+    listed = cy.client.get("/members")
+    expect listed.int_at("members.size") == 1 and listed.text_at("members.0.name") == "cy"
   })
 }

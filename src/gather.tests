@@ -1,8 +1,8 @@
 import json
 import server/scenarios
 import ./helpers {
-  add_live, add_member, column, expect_refusal, field, link, live_count, plan_for, set, stage,
-  take_down, with_server,
+  add_live, add_member, column, expect_refusal, field, fields_of, link, live_count, live_id,
+  path_of, plan_for, post_page, promote, set, stage, take_down, with_server,
 }
 
 with scenarios
@@ -45,6 +45,26 @@ test "a link that an emergency edit removed doesn't bring its target back" {
     set(pat, menu, `{"first":null}`)
     take_down(pat, offer)
     expect column(plan_for(pat, [staged_menu]), "action") == ["unchanged"]
+  })
+}
+
+test "a respelled staging id or a draft's live id in a text goes live as it is, without the draft" {
+  with_server(() => {
+    pat = add_member("pat", :publisher)
+    draft = stage(pat, `{}`)
+    reserved = live_id(pat, draft)
+    texts = json.object()
+      .put("capitals", draft.upper_ascii())
+      .put("escaped", draft.replace("_", "%5F"))
+      .put("live", "/go/{reserved}")
+      .finish()
+    staged = post_page(pat, "staging", texts)
+    expect staged.status() == 201
+
+    plan = promote(pat, [staged.text_at("id")])
+    expect column(pat.get(plan), "staging_id") == [staged.text_at("id")]
+    expect fields_of(pat, staged.text_at("live_id")) == texts
+    expect pat.get(path_of(reserved)).status() == 404
   })
 }
 

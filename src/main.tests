@@ -6,8 +6,8 @@ import server/request_search
 import server/scenarios { TestClient, kill, set_disk_fault, start }
 import ./helpers {
   add_live, add_member, apply, choice, choose, copy_back_at, field, fields_of, link, live_count,
-  page_in_conflict, patch, path_of, plan_choosing, plan_for, plan_path, prepare, promote, refresh,
-  seen_now, set, signed_in, stage, undo, version_of, with_server,
+  page_in_conflict, patch, path_of, plan_choosing, plan_for, plan_path, prepare, promote,
+  promoted_page, refresh, seen_now, set, signed_in, stage, undo, version_of, with_server,
 }
 
 with scenarios
@@ -131,6 +131,25 @@ test "a blank version stops each write that takes one" {
 
     expect pat.post("{plan}/resolve{blank}", `{"resolutions":[]}`).status() == 400
     expect pat.post("{plan}/apply{blank}", "").status() == 400
+  })
+}
+
+test "a repeated version is refused, but one that's misspelt or that a route doesn't take is ignored" {
+  with_server(() => {
+    pat = add_member("pat", :publisher)
+    (page, staged) = promoted_page(pat, `{"title":"Hi"}`)
+    retitle = `{"fields":{"title":"Hello"}}`
+    expect pat.patch("{path_of(page)}?version=1&version=1", retitle).status() == 400
+    expect fields_of(pat, page) == `{"title":"Hi"}` and version_of(pat, page) == 1
+    expect pat.patch("{path_of(page)}?verison=9", retitle).status() == 200
+
+    set(pat, staged, `{"note":"New"}`)
+    plan = prepare(pat, [staged])
+    made = pat.post("{plan}/refresh?version=9", "")
+    expect made.status() == 201 and pat.delete("{plan}?version=9").status() == 204
+    expect apply(pat, plan_path(made)).status() == 200
+    expect pat.post("{plan_path(made)}/reverse?version=9", "").status() == 200
+    expect fields_of(pat, page) == `{"title":"Hello"}`
   })
 }
 

@@ -1,7 +1,8 @@
 import server/scenarios { TestClient }
 import ./helpers {
   add_live, add_member, bring_back, changes, copy_back_now, expect_refusal, field, fields_of, link,
-  live_count, live_id, path_of, prepare, promote, set, stage, take_down, undo, with_server,
+  live_count, live_id, path_of, prepare, promote, promoted_page, set, stage, take_down, undo,
+  with_server,
 }
 
 with scenarios
@@ -216,6 +217,23 @@ test "a link that a reversal would restore is called broken, even if the plan wr
     path = promote(pat, [staged_menu, staged_offer])
     take_down(pat, offer)
     expect_refusal(undo(pat, path), "broken_link", [offer])
+  })
+}
+
+test "an editor may delete the copy of a record that's down, though a reversal needs it back" {
+  with_server(() => {
+    (ed, pat) = (add_member("ed", :editor), add_member("pat", :publisher))
+    staged_form = stage(ed, `{}`)
+    (page, staged) = promoted_page(pat, field("form", link(staged_form)))
+    (form, replacement) = (live_id(ed, staged_form), stage(ed, `{}`))
+    set(ed, staged, field("form", link(replacement)))
+    plan = promote(pat, [staged])
+    take_down(pat, form)
+
+    expect ed.delete(path_of(staged_form)).status() == 204
+    expect ed.get("/differences").body == `{"records":[]}`
+    expect_refusal(undo(pat, plan), "broken_link", [form])
+    expect fields_of(ed, page) == field("form", link(live_id(ed, replacement)))
   })
 }
 

@@ -207,6 +207,26 @@ test "the choice for a record that was taken down carries over" {
   })
 }
 
+test "a page whose emergency edit links to a record that has gone comes back once that's overruled" {
+  with_server(() => {
+    pat = add_member("pat", :publisher)
+    (page, staged) = promoted_page(pat, `{"form":"None"}`)
+    (form, staged_form) = promoted_page(pat, `{}`)
+    set(pat, page, field("form", link(form)))
+    for id in [page, form] { take_down(pat, id) }
+    expect pat.delete(path_of(staged_form)).status() == 204
+    plan = plan_choosing(pat, staged, none, "staging")
+    expect_refusal(apply(pat, plan), "broken_link", [form])
+
+    set(pat, staged, `{"form":"Closed"}`)
+    made = refresh(pat, plan)
+    expect_one_conflict(made, page, "form")
+    _ = choose(pat, plan_path(made), page, "form", "staging")
+    expect apply(pat, plan_path(made)).status() == 200
+    expect fields_of(pat, page) == `{"form":"Closed"}`
+  })
+}
+
 test "a later takedown isn't undone by an earlier choice" {
   with_server(() => {
     pat = add_member("pat", :publisher)
