@@ -4,6 +4,7 @@ import ./content { LiveId, StagingId }
 import ./live { Live }
 import ./plan { Step, Steps }
 import ./refusal
+import ./scope
 import ./state { State }
 
 // A plan is applied in one change, and other writers wait for that.
@@ -62,7 +63,7 @@ pub fn steps_for(state: State, selection: [StagingId]) -> Steps {
   // It has no others.
   claim if succeeds and state.has_unique_live_ids() {
     every id, step in result {
-      step.is_selected or (not state.has_live(id) and plan.is_needed(result, id))
+      step.is_selected or (not state.has_live(id) and scope.is_needed(result, id))
     }
   }
 
@@ -102,7 +103,7 @@ pub fn steps_for(state: State, selection: [StagingId]) -> Steps {
         selected.has(each)
           or (state.staging.row(each) is some(record)
             and not state.has_live(record.live_id)
-            and plan.is_needed(steps, record.live_id))
+            and scope.is_needed(steps, record.live_id))
       }
     }
 
@@ -115,10 +116,12 @@ pub fn steps_for(state: State, selection: [StagingId]) -> Steps {
     steps[live_id] = step
     prove if state.has_unique_live_ids() {
       every each: LiveId {
-        if plan.is_needed(earlier, each) or added.may_link_to(each) { plan.is_needed(steps, each) }
+        if scope.is_needed(earlier, each) or added.may_link_to(each) {
+          scope.is_needed(steps, each)
+        }
       }
     } by {
-      plan.needs_grow(earlier, steps, live_id, added)
+      scope.needs_grow(earlier, steps, live_id, added)
     }
   }
 

@@ -6,6 +6,7 @@ import ./content { FieldName, Kind, LiveId, StagingId, Value }
 import ./merge { Change, Comparison, Side }
 import ./plan { Conflict, Plan, Stamp, Step, Steps }
 import ./promotion
+import ./scope
 import ./state { State }
 
 pub type Status = prepared | applied | reversed
@@ -67,7 +68,7 @@ pub fn of(state: State, id: Str) -> PlanView {
   PlanView {
     summary: format.Flat(summary(id, header)),
     stale: if header.progress is :prepared { promotion.changed_since(state, steps) } else { [] },
-    conflicts: plan.open_conflicts(steps),
+    conflicts: scope.open_conflicts(steps),
     records: step_views(steps),
   }
 }
@@ -115,10 +116,10 @@ fn step_views(steps: Steps) -> List<StepView> {
   claim result.map(view => view.live_id) == steps.keys()
   claim every view in result {
     steps.get(view.live_id) is some(step)
-      and shows(view, step, plan.is_written(steps, view.live_id))
+      and shows(view, step, scope.is_written(steps, view.live_id))
   }
 
-  written = Set.of(plan.written(steps))
+  written = Set.of(scope.written(steps))
   steps.map((live_id, step) => step_view(live_id, step, written.has(live_id)))
 }
 

@@ -4,6 +4,7 @@ import ./content { FieldName, LiveId }
 import ./plan { Step, Steps }
 import ./production
 import ./refusal
+import ./scope
 import ./state { State }
 
 spec fn is_as_prepared(state: State, id: LiveId, step: Step) -> Bool {
@@ -32,11 +33,11 @@ pub fn changed_since(state: State, steps: Steps) -> List<Text> {
 // Each link that the plan writes leads to a record that's live, or that the plan makes live.
 spec fn leaves_links_whole(state: State, steps: Steps) -> Bool {
   every id: LiveId, name: FieldName, target: LiveId {
-    if plan.is_written(steps, id)
+    if scope.is_written(steps, id)
         and steps.get(id) is some(step)
         and step.outcome(name) is some(value)
         and value.links_to(target) {
-      state.has_live(target) or plan.is_written(steps, target)
+      state.has_live(target) or scope.is_written(steps, target)
     }
   }
 }
@@ -45,13 +46,13 @@ pub fn apply(edit state: State, plan_id: Str, steps: Steps) {
   // A plan is refused just if it's stale, has an open conflict or would break a link.
   claim succeeds
     == ((every id, step in steps { is_as_prepared(old state, id, step) })
-      and (every id: LiveId, field: FieldName? { not plan.awaits_choice(steps, id, field) })
+      and (every id: LiveId, field: FieldName? { not scope.awaits_choice(steps, id, field) })
       and leaves_links_whole(old state, steps))
 
   // Each record that it writes is saved as its step leaves it.
   claim if succeeds {
     every id, step in steps {
-      if plan.is_written(steps, id) {
+      if scope.is_written(steps, id) {
         state.production.row(id) is some(now) and step.is_applied_in(now, plan_id)
       }
     }
@@ -59,7 +60,7 @@ pub fn apply(edit state: State, plan_id: Str, steps: Steps) {
 
   // Nothing else changes.
   claim every id: LiveId {
-    plan.is_written(steps, id)
+    scope.is_written(steps, id)
       or identical(state.production.row(id), (old state).production.row(id))
   }
 
@@ -68,7 +69,7 @@ pub fn apply(edit state: State, plan_id: Str, steps: Steps) {
   // No visitor meets a broken link, and no live record disappears.
   claim if succeeds {
     every id: LiveId {
-      if plan.is_written(steps, id) { state.links_hold_at(id) }
+      if scope.is_written(steps, id) { state.links_hold_at(id) }
     }
   }
 
@@ -78,9 +79,9 @@ pub fn apply(edit state: State, plan_id: Str, steps: Steps) {
   }
 
   refusal.if_any(changed_since(state, steps), :stale)
-  refusal.if_any(plan.open_conflicts(steps).map(conflict => conflict.record), :unresolved)
+  refusal.if_any(scope.open_conflicts(steps).map(conflict => conflict.record), :unresolved)
 
-  written = plan.written(steps)
+  written = scope.written(steps)
   for at, id in written {
     invariant every done in 0..at {
       state.production.row(written[done]) is some(now)
@@ -89,7 +90,7 @@ pub fn apply(edit state: State, plan_id: Str, steps: Steps) {
     }
 
     invariant every other: LiveId {
-      plan.is_written(steps, other)
+      scope.is_written(steps, other)
         or identical(state.production.row(other), (old state).production.row(other))
     }
 
@@ -108,7 +109,7 @@ spec fn can_undo(state: State, plan_id: Str, id: LiveId, step: Step) -> Bool {
 
 spec fn can_undo_all(state: State, plan_id: Str, steps: Steps) -> Bool {
   every id, step in steps {
-    if plan.is_written(steps, id) { can_undo(state, plan_id, id, step) }
+    if scope.is_written(steps, id) { can_undo(state, plan_id, id, step) }
   }
 }
 
@@ -124,18 +125,18 @@ pub fn reverse_plan(edit state: State, plan_id: Str, steps: Steps) {
   // A reversal is refused just if a record can't be undone, or undoing them all breaks a link.
   claim succeeds
     == (can_undo_all(old state, plan_id, steps) and every id: LiveId {
-      if plan.is_written(steps, id) { state.links_hold_at(id) }
+      if scope.is_written(steps, id) { state.links_hold_at(id) }
     })
 
   claim if can_undo_all(old state, plan_id, steps) {
     every id, step in steps {
-      if plan.is_written(steps, id) { is_undone(old state, state, id, step) }
+      if scope.is_written(steps, id) { is_undone(old state, state, id, step) }
     }
   }
 
   // Nothing else changes.
   claim every id: LiveId {
-    plan.is_written(steps, id)
+    scope.is_written(steps, id)
       or identical(state.production.row(id), (old state).production.row(id))
   }
 
@@ -149,7 +150,7 @@ pub fn reverse_plan(edit state: State, plan_id: Str, steps: Steps) {
     }
   }
 
-  written = plan.written(steps)
+  written = scope.written(steps)
   (were_live, were_down) =
     (written.filter(id => state.is_live(id)), written.filter(id => not state.is_live(id)))
   var superseded = List<LiveId>(), edited = List<LiveId>()
