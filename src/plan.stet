@@ -209,169 +209,6 @@ pub fn Step.settled(self) -> Live? {
   }
 }
 
-// The field has an emergency edit, and it isn't just as the step left it.
-spec fn Step.has_later_edit(self, current: Live, name: FieldName) -> Bool {
-  (now, baseline) = (current.fields.get(name), current.baseline.get(name))
-  now != baseline and (now != @outcome(name) or baseline != @staged.get(name))
-}
-
-// A later edit is in a reversal's way if the reversal would remove its record, or if it gave a
-// third value to a field that the step changed. One with the step's own value is in the way if the
-// reversal would change that, or undo the record's creation. A record that's down keeps them all.
-pub spec fn Step.is_blocked_by(self, current: Live) -> Bool {
-  current.is_published() and any name: FieldName {
-    (was, wrote, now) = (@before.fields.get(name), @outcome(name), current.fields.get(name))
-    if now != wrote {
-      not @before.is_published() or (was != wrote and now != was)
-    } else {
-      @has_later_edit(current, name) and (was != wrote or @before.status is :unpublished)
-    }
-  }
-}
-
-// The record is as it was before the step, but for later edits. One that's down stays down.
-pub spec fn Step.is_undone_in(self, current: Live, undone: Live) -> Bool {
-  undone.version > current.version
-    and undone.kind == @before.kind
-    and undone.promoted_by == @before.promoted_by
-    and undone.status == (if current.is_published() { @before.status } else { current.status })
-    and @are_fields_undone_in(current, undone)
-}
-
-// Copying back set the field's baseline, and production has that value.
-spec fn has_settled_value(record: Live, name: FieldName) -> Bool {
-  record.settled.has(name) and record.baseline.get(name) == record.fields.get(name)
-}
-
-// Each field goes back unless it has been edited since, and so does its baseline if the step moved
-// that. But a settled value that stays as it is keeps its baseline.
-spec fn Step.are_fields_undone_in(self, current: Live, undone: Live) -> Bool {
-  opaque
-
-  every name: FieldName {
-    goes_back = current.fields.get(name) == @outcome(name)
-      and not (@has_later_edit(current, name) and @outcome(name) != @before.fields.get(name))
-    was_moved = @staged.get(name) != @before.baseline.get(name)
-    stays_settled =
-      has_settled_value(current, name) and undone.fields.get(name) == current.fields.get(name)
-    source = if goes_back and was_moved and not stays_settled { @before } else { current }
-    undone.fields.get(name) == (if goes_back { @before } else { current }).fields.get(name)
-      and undone.baseline.get(name) == source.baseline.get(name)
-      and undone.settled.has(name) == source.settled.has(name)
-  }
-}
-
-// Each emergency edit keeps its value, whatever that is, and is still known as one, so no plan
-// overwrites it without asking. The record only becomes new again if the step left that very edit.
-pub spec fn Step.loses_no_edit(self, current: Live, undone: Live) -> Bool {
-  opaque
-
-  every name: FieldName {
-    (now, baseline) = (current.fields.get(name), current.baseline.get(name))
-    if now != baseline {
-      undone.fields.get(name) == now
-        and undone.baseline.get(name) != now
-        and (undone.status == current.status
-          or undone.status is not :unpublished
-          or not @has_later_edit(current, name))
-    }
-  }
-}
-
-// Returns the record with this step taken back, or none if that would lose a later emergency edit.
-// A record that has since been taken down stays down, and keeps such edits for when it comes back.
-pub fn Step.undone(self, current: Live) -> Live? {
-  claim (result is none) == @is_blocked_by(current)
-  claim if result is some(undone) { @is_undone_in(current, undone) }
-
-  // A live record is never half reversed: each field that the step changed has its old value.
-  claim if result is some(undone) and current.is_published() {
-    every name: FieldName {
-      @outcome(name) == @before.fields.get(name)
-        or undone.fields.get(name) == @before.fields.get(name)
-    }
-  }
-
-  // Nor is an edit lost by removing the record that has it.
-  claim if result is some(undone) and current.is_published() and not undone.is_published() {
-    current.fields == @merged()
-  }
-
-  claim if result is some(undone) { @loses_no_edit(current, undone) }
-
-  // A settled value that stays is still settled.
-  claim if result is some(undone) {
-    every name: FieldName {
-      if has_settled_value(current, name) and undone.fields.get(name) == current.fields.get(name) {
-        has_settled_value(undone, name)
-      }
-    }
-  }
-
-  applied = @merged()
-  if current.is_published() and @would_lose_edit(applied, current) { return none }
-
-  Live {
-    ..@before,
-    version: current.version + 1,
-    status: if current.is_published() { @before.status } else { current.status },
-    fields: merge.mixed(current.fields, @before.fields, name => @goes_back(name, applied, current)),
-    baseline: merge.mixed(
-      current.baseline,
-      @before.baseline,
-      name => @restores_baseline(name, applied, current),
-    ),
-    settled: current.settled
-      .filter(name => not @restores_baseline(name, applied, current))
-      .union(@before.settled.filter(name => @restores_baseline(name, applied, current))),
-    takedown_version: current.takedown_version,
-  }
-}
-
-// `applied` is the fields as the step left them.
-fn Step.would_lose_edit(self, applied: Fields<LiveId>, current: Live) -> Bool {
-  if not @before.is_published() and current.fields != applied { return true }
-
-  // The values are all the step's, but one is a later edit if its baseline has moved away since.
-  if @before.status is :unpublished {
-    has_edit = (applied.keys() + current.baseline.keys()).any(name => {
-      baseline = current.baseline.get(name)
-      baseline != @staged.get(name) and baseline != current.fields.get(name)
-    })
-
-    if has_edit { return true }
-  }
-
-  (applied.keys() + @before.fields.keys()).any(name => {
-    was = @before.fields.get(name)
-    was != applied.get(name)
-      and was != current.fields.get(name)
-      and not @goes_back(name, applied, current)
-  })
-}
-
-// The field has the step's value, and putting the old one back loses no emergency edit.
-fn Step.goes_back(self, name: FieldName, applied: Fields<LiveId>, current: Live) -> Bool {
-  now = current.fields.get(name)
-  now == applied.get(name)
-    and (now == current.baseline.get(name) or now == @before.fields.get(name))
-}
-
-// An edited field keeps its baseline, since the edit may have the old baseline's value. So does a
-// settled value that was already live before the step, or it would be an emergency edit again.
-fn Step.restores_baseline(self, name: FieldName, applied: Fields<LiveId>, current: Live) -> Bool {
-  @goes_back(name, applied, current)
-    and @staged.get(name) != @before.baseline.get(name)
-    and not (current.is_settled(name) and current.fields.get(name) == @before.fields.get(name))
-}
-
-// With no edit in between, a reversal gives back just what was there, at a later version.
-pub proof fn undoing_restores(step: Step, plan_id: Str) {
-  require step.before.version <= Int.max_value() - 2
-  claim step.undone(step.after(plan_id)) is some(undone)
-    and Live { ..undone, version: step.before.version } == step.before
-}
-
 // With no field, the conflict is that the record was taken down in production.
 pub data Conflict { record: LiveId, field: FieldName? }
 pub Conflict is Json

@@ -6,6 +6,7 @@ import ./production
 import ./refusal
 import ./scope
 import ./state { State }
+import ./undoing
 
 spec fn is_as_prepared(state: State, id: LiveId, step: Step) -> Bool {
   state.staging.row(step.staging_id)?.version == step.staged_version
@@ -104,7 +105,7 @@ pub fn apply(edit state: State, plan_id: Str, steps: Steps) {
 spec fn can_undo(state: State, plan_id: Str, id: LiveId, step: Step) -> Bool {
   state.production.row(id) is some(current)
     and current.promoted_by == plan_id
-    and not step.is_blocked_by(current)
+    and not undoing.is_blocked_by(step, current)
 }
 
 spec fn can_undo_all(state: State, plan_id: Str, steps: Steps) -> Bool {
@@ -116,8 +117,8 @@ spec fn can_undo_all(state: State, plan_id: Str, steps: Steps) -> Bool {
 spec fn is_undone(before: State, after: State, id: LiveId, step: Step) -> Bool {
   before.production.row(id) is some(was)
     and after.production.row(id) is some(now)
-    and step.is_undone_in(was, now)
-    and step.loses_no_edit(was, now)
+    and undoing.is_undone_in(step, was, now)
+    and undoing.loses_no_edit(step, was, now)
 }
 
 // Staging is left alone, so the same changes can be promoted again.
@@ -174,7 +175,7 @@ pub fn reverse_plan(edit state: State, plan_id: Str, steps: Steps) {
     current = state.production.get(id) else panic("a promoted record has no row")
     if current.promoted_by != plan_id {
       superseded.push(id)
-    } else if steps[id].undone(current) is some(undone) {
+    } else if undoing.undo(steps[id], current) is some(undone) {
       state.production.put(id, undone)
     } else {
       edited.push(id)
