@@ -4,6 +4,7 @@ import server/http { Request, Response }
 import server/verbs { Verbs }
 import ./content { FieldName, LiveId, StagingId }
 import ./gather
+import ./live { Live }
 import ./merge { Side }
 import ./plan { Conflict, Resolution, Step, Steps }
 import ./production
@@ -193,6 +194,14 @@ fn choose(edit steps: Steps, choices: Map<Conflict, Side>) {
   refusal.if_any(misfits, :no_such_conflict, message: "the named records have no such conflict")
 }
 
+// Production changed the field, and either staging didn't, or production won their conflict.
+spec fn is_copied_back(step: Step, name: FieldName) -> Bool {
+  baseline = step.before.baseline.get(name)
+  step.before.fields.get(name) != baseline
+    and (step.staged.get(name) == baseline
+      or (step.has_conflict(name) and step.choice(name) == :production))
+}
+
 // Each field that's copied back has production's value, with staging's ids. The others are as they
 // were.
 spec fn is_copied(state: State, step: Step, was: Staged, now: Staged) -> Bool {
@@ -200,7 +209,7 @@ spec fn is_copied(state: State, step: Step, was: Staged, now: Staged) -> Bool {
     and now.kind == was.kind
     and now.version == (if now.fields == was.fields { was.version } else { was.version + 1 })
     and every name: FieldName {
-      if step.is_copied_back(name) {
+      if is_copied_back(step, name) {
         content.is_same_field(
           step.before.fields.get(name),
           now.fields.get(name),
@@ -288,10 +297,51 @@ fn copy_to_staging(edit state: State, steps: Steps) {
   }
 }
 
+// Each emergency edit is settled, but for an open conflict, and no other baseline moves.
+spec fn is_settled_in(step: Step, record: Live) -> Bool {
+  record.kind == step.before.kind
+    and record.status == step.before.status
+    and record.fields == step.before.fields
+    and record.promoted_by == step.before.promoted_by
+    and record.version
+      == step.before.version + (if record.baseline == step.before.baseline { 0 } else { 1 })
+    and every name: FieldName {
+      if step.before.fields.get(name) != step.before.baseline.get(name) and not step.is_open(name) {
+        record.baseline.get(name) == step.before.fields.get(name) and record.settled.has(name)
+      } else {
+        record.baseline.get(name) == step.before.baseline.get(name)
+          and record.settled.has(name) == step.before.settled.has(name)
+      }
+    }
+}
+
+// Returns the live record as copying back leaves it, or none if there's nothing to settle.
+fn settled(step: Step) -> Live? {
+  claim is_settled_in(step, result else step.before)
+  claim if result is some(record) { record.version > step.before.version }
+
+  comparison = step.comparison()
+  names = comparison.differing().filter(name => comparison.settles(name, step.choices))
+  if names.is_empty() { return none }
+
+  baseline = merge.mixed(
+    step.before.baseline,
+    step.before.fields,
+    name => comparison.settles(name, step.choices),
+  )
+  prove baseline.get(names[0]) != step.before.baseline.get(names[0])
+  Live {
+    ..step.before,
+    version: step.before.version + 1,
+    baseline,
+    settled: step.before.settled.union(Set.of(names)),
+  }
+}
+
 fn settle(edit state: State, steps: Steps) {
   proved require every id, step in steps { state.production.row(id) == step.before }
   claim every id, step in steps {
-    state.production.row(id) is some(now) and step.is_settled_in(now)
+    state.production.row(id) is some(now) and is_settled_in(step, now)
   }
 
   // Nothing else changes.
@@ -315,7 +365,7 @@ fn settle(edit state: State, steps: Steps) {
 
   for id, step in steps {
     invariant every key, done in steps {
-      _rest.has(key) or (state.production.row(key) is some(now) and done.is_settled_in(now))
+      _rest.has(key) or (state.production.row(key) is some(now) and is_settled_in(done, now))
     }
 
     invariant every key: LiveId {
@@ -326,7 +376,7 @@ fn settle(edit state: State, steps: Steps) {
           and now.version > done.before.version)
     }
 
-    if step.settled() is some(record) { state.production.put(id, record) }
+    if settled(step) is some(record) { state.production.put(id, record) }
   }
 
   production.check_links(state, steps.keys())

@@ -1,5 +1,6 @@
-// A plan, and what it would do. A plan keeps its own copy of all that it compared, so nothing here
-// reads the stored records.
+// A plan and its steps, with a publisher's choices, and what each step would make of its record. A
+// step keeps its own copy of all that it compared, so nothing here reads the stored records.
+// scope.stet finds the steps that count, and undoing.stet takes one back.
 //
 // A reversal works out again what its plan wrote. So a release that changes how steps are merged
 // has to keep the old way for plans that are already applied.
@@ -18,7 +19,7 @@ pub type Progress = prepared | applied(Stamp) | reversed(applied: Stamp, reverse
 // The version goes up when a choice changes, so a publisher can be sure to apply what they saw.
 pub data Plan { version: Int = 1, prepared: Stamp, progress: Progress = :prepared }
 
-// A plan has one step for each record.
+// A plan has one step for each record. A copy-back compares records as steps too, but saves none.
 pub data Step {
   is_selected: Bool,  // Otherwise it was gathered, because it wasn't live and another links to it.
   staging_id: StagingId,
@@ -161,51 +162,6 @@ pub fn Step.after(self, plan_id: Str) -> Live {
     baseline: @staged,
     promoted_by: plan_id,
     settled: @before.settled.filter(name => @staged.get(name) == @before.baseline.get(name)),
-  }
-}
-
-// Production changed the field, and either staging didn't, or production won their conflict.
-pub spec fn Step.is_copied_back(self, name: FieldName) -> Bool {
-  baseline = @before.baseline.get(name)
-  @before.fields.get(name) != baseline
-    and (@staged.get(name) == baseline or (@has_conflict(name) and @choice(name) == :production))
-}
-
-// Each emergency edit is settled, but for an open conflict, and no other baseline moves.
-pub spec fn Step.is_settled_in(self, record: Live) -> Bool {
-  record.kind == @before.kind
-    and record.status == @before.status
-    and record.fields == @before.fields
-    and record.promoted_by == @before.promoted_by
-    and record.version
-      == @before.version + (if record.baseline == @before.baseline { 0 } else { 1 })
-    and every name: FieldName {
-      if @before.fields.get(name) != @before.baseline.get(name) and not @is_open(name) {
-        record.baseline.get(name) == @before.fields.get(name) and record.settled.has(name)
-      } else {
-        record.baseline.get(name) == @before.baseline.get(name)
-          and record.settled.has(name) == @before.settled.has(name)
-      }
-    }
-}
-
-// Returns the live record as copying back leaves it, or none if there's nothing to settle.
-pub fn Step.settled(self) -> Live? {
-  claim @is_settled_in(result else @before)
-  claim if result is some(record) { record.version > @before.version }
-
-  comparison = @comparison()
-  names = comparison.differing().filter(name => comparison.settles(name, @choices))
-  if names.is_empty() { return none }
-
-  baseline =
-    merge.mixed(@before.baseline, @before.fields, name => comparison.settles(name, @choices))
-  prove baseline.get(names[0]) != @before.baseline.get(names[0])
-  Live {
-    ..@before,
-    version: @before.version + 1,
-    baseline,
-    settled: @before.settled.union(Set.of(names)),
   }
 }
 
