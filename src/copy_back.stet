@@ -6,7 +6,7 @@ import ./content { FieldName, LiveId, StagingId }
 import ./gather
 import ./live { Live }
 import ./merge { Side }
-import ./plan { Conflict, Resolution, Step, Steps }
+import ./plan { Place, Resolution, Step, Steps }
 import ./production
 import ./records
 import ./refusal
@@ -33,15 +33,10 @@ type Selection = List<Seen>
 
 data CopyBack is Json { records: Selection, resolutions: List<Resolution> = [] }
 
-data FieldOf { record: LiveId, field: FieldName }
-data Report is Json { settled: List<FieldOf> = [], conflicts: List<FieldOf> = [] }
+data Report is Json { settled: List<Place> = [], conflicts: List<Place> = [] }
 
 fn copy_back(publisher: Publisher, request: Request, given: CopyBack) -> Response {
-  // Only a field's last choice counts, so repeating one doesn't compare a long list again.
-  choices = Map.of(
-    given.resolutions,
-    made => (Conflict { record: made.record, field: made.field }, made.choice),
-  )
+  choices = plan.last_choices(given.resolutions)
   database.write(request, publisher.caller, (state, _) => {
     steps = steps_for(state, given.records, choices)
     copy_to_staging(edit state, steps)
@@ -65,7 +60,7 @@ spec fn is_current(state: State, id: LiveId, step: Step) -> Bool {
 }
 
 // Compares the named records as a plan would, but gathers no others.
-fn steps_for(state: State, named: [Seen], choices: Map<Conflict, Side>) -> Steps {
+fn steps_for(state: State, named: [Seen], choices: Map<Place, Side>) -> Steps {
   claim if succeeds {
     every seen in named {
       result.get(seen.live_id) is some(step)
@@ -79,14 +74,15 @@ fn steps_for(state: State, named: [Seen], choices: Map<Conflict, Side>) -> Steps
       is_current(state, id, step)
         and (any seen in named { seen.live_id == id })
         and every name: FieldName {
-          step.choices.get(name) == choices.get(Conflict { record: id, field: name })
+          step.choices.get(name) == choices.get(Place { record: id, field: name })
         }
     }
   }
 
   check_versions(state, named)
   var steps = compare(state, named)
-  choose(edit steps, choices)
+  misfits = plan.choose_all(edit steps, choices)
+  refusal.if_any(misfits, :no_such_conflict, message: "the named records have no such conflict")
   steps
 }
 
@@ -151,47 +147,6 @@ fn compare(state: State, named: [Seen]) -> Steps {
   }
 
   steps
-}
-
-// The step is as it was, but for the choices that are given.
-spec fn has_choices(was: Step?, now: Step?, given: fn(FieldName) -> Side?) -> Bool {
-  earlier = was else return now is none
-  now is some(later)
-    and identical(later, Step {
-      ..earlier,
-      choices: later.choices,
-      takedown_choice: later.takedown_choice,
-    })
-    and every name: FieldName {
-      later.choice(name) == (given(name) else earlier.choice(name))
-    }
-}
-
-fn choose(edit steps: Steps, choices: Map<Conflict, Side>) {
-  claim if succeeds {
-    every id: LiveId {
-      has_choices((old steps).get(id), steps.get(id), name => choices.get(Conflict {
-        record: id,
-        field: name,
-      }))
-    }
-  }
-
-  var misfits = List<LiveId>()
-  for Conflict { record, field }, side in choices {
-    invariant if misfits.is_empty() {
-      every id: LiveId {
-        has_choices((old steps).get(id), steps.get(id), name => {
-          conflict = Conflict { record: id, field: name }
-          if _rest.has(conflict) { none } else { choices.get(conflict) }
-        })
-      }
-    }
-
-    if not (steps.has(record) and steps[record].choose(field, side)) { misfits.push(record) }
-  }
-
-  refusal.if_any(misfits, :no_such_conflict, message: "the named records have no such conflict")
 }
 
 // Production changed the field, and either staging didn't, or production won their conflict.
@@ -388,9 +343,9 @@ fn report(steps: Steps) -> Report {
     comparison = step.comparison()
     for field in comparison.differing() {
       if comparison.settles(field, step.choices) {
-        made.settled.push(FieldOf { record, field })
+        made.settled.push(Place { record, field })
       } else if comparison.change(field) is :conflict {
-        made.conflicts.push(FieldOf { record, field })
+        made.conflicts.push(Place { record, field })
       }
     }
   }

@@ -165,11 +165,16 @@ pub fn Step.after(self, plan_id: Str) -> Live {
   }
 }
 
-// With no field, the conflict is that the record was taken down in production.
-pub data Conflict { record: LiveId, field: FieldName? }
-pub Conflict is Json
+// A field of a record. With no field, it stands for the record's having been taken down.
+pub data Place { record: LiveId, field: FieldName? }
+pub Place is Json
 
 pub data Resolution { record: LiveId, field: FieldName?, choice: Side }
+
+// Only a place's last choice counts, so repeating one doesn't compare a long list again.
+pub fn last_choices(resolutions: [Resolution]) -> Map<Place, Side> {
+  Map.of(resolutions, made => (Place { record: made.record, field: made.field }, made.choice))
+}
 
 // Returns false if the step has no such conflict. A later choice replaces an earlier one.
 pub fn Step.choose(edit self, field: FieldName?, side: Side) -> Bool {
@@ -189,4 +194,46 @@ pub fn Step.choose(edit self, field: FieldName?, side: Side) -> Bool {
   }
 
   true
+}
+
+// The step is as it was, but for the choices that are given.
+spec fn has_choices(was: Step?, now: Step?, given: fn(FieldName) -> Side?) -> Bool {
+  earlier = was else return now is none
+  now is some(later)
+    and identical(later, Step {
+      ..earlier,
+      choices: later.choices,
+      takedown_choice: later.takedown_choice,
+    })
+    and every name: FieldName {
+      later.choice(name) == (given(name) else earlier.choice(name))
+    }
+}
+
+// Makes each choice, and returns the records of those that fit no conflict.
+pub fn choose_all(edit steps: Steps, choices: Map<Place, Side>) -> List<LiveId> {
+  claim if result.is_empty() {
+    every id: LiveId {
+      has_choices((old steps).get(id), steps.get(id), name => choices.get(Place {
+        record: id,
+        field: name,
+      }))
+    }
+  }
+
+  var misfits = List<LiveId>()
+  for Place { record, field }, side in choices {
+    invariant if misfits.is_empty() {
+      every id: LiveId {
+        has_choices((old steps).get(id), steps.get(id), name => {
+          place = Place { record: id, field: name }
+          if _rest.has(place) { none } else { choices.get(place) }
+        })
+      }
+    }
+
+    if not (steps.has(record) and steps[record].choose(field, side)) { misfits.push(record) }
+  }
+
+  misfits
 }

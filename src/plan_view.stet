@@ -4,7 +4,7 @@ import format
 import json { Json }
 import ./content { FieldName, Kind, LiveId, StagingId, Value }
 import ./merge { Change, Comparison, Side }
-import ./plan { Conflict, Plan, Stamp, Step, Steps }
+import ./plan { Place, Plan, Stamp, Step, Steps }
 import ./promotion
 import ./scope
 import ./state { State }
@@ -25,7 +25,7 @@ pub Summary is Json
 pub data PlanView {
   summary: format.Flat<Summary>,
   stale: List<Text>,  // The records that have changed, if the plan is waiting to be applied.
-  conflicts: List<Conflict>,
+  conflicts: List<Place>,
   records: List<StepView>,
 }
 

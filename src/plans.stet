@@ -122,16 +122,13 @@ fn resolve(
   expected: Expected,
   given: Resolutions,
 ) -> Response {
+  choices = plan.last_choices(given.resolutions)
   database.write(request, publisher.caller, (state, _) => {
     header = unapplied(state, id)
     expected.check(header.version)
 
-    var steps = state.steps_of(id), misfits = List<LiveId>()
-    for Resolution { record, field, choice } in given.resolutions {
-      if not (steps.has(record) and steps[record].choose(field, choice)) { misfits.push(record) }
-    }
-
-    refusal.if_any(misfits, :no_such_conflict)
+    var steps = state.steps_of(id)
+    refusal.if_any(plan.choose_all(edit steps, choices), :no_such_conflict)
     changed = steps.filter((record, step) => state.steps.get((id, record)) != step)
     for record, step in changed { state.steps.put((id, record), step) }
     if not changed.is_empty() {

@@ -1,7 +1,7 @@
 // Finds which of a plan's steps count, given the choices so far, and so what applying the plan
 // would write, and which conflicts it waits for.
 import ./content { FieldName, LiveId }
-import ./plan { Conflict, Step, Steps }
+import ./plan { Place, Step, Steps }
 import ./reach
 
 // The set has each selected record, and all that its own records may link to.
@@ -93,15 +93,15 @@ pub fn written(steps: Steps) -> List<LiveId> {
   })
 }
 
-pub fn open_conflicts(steps: Steps) -> List<Conflict> {
-  claim every conflict: Conflict {
+pub fn open_conflicts(steps: Steps) -> List<Place> {
+  claim every conflict: Place {
     result.has(conflict) == awaits_choice(steps, conflict.record, conflict.field)
   }
 
   wanted = needed(steps)
-  var open = List<Conflict>()
+  var open = List<Place>()
   for record, step in steps {
-    invariant every conflict: Conflict {
+    invariant every conflict: Place {
       open.has(conflict)
         == (not _rest.has(conflict.record)
           and awaits_choice(steps, conflict.record, conflict.field))
@@ -109,10 +109,10 @@ pub fn open_conflicts(steps: Steps) -> List<Conflict> {
 
     if not wanted.has(record) or step.stays_down() { continue }
     if step.before.status is :taken_down and step.takedown_choice is none {
-      open.push(Conflict { record, field: none })
+      open.push(Place { record, field: none })
     }
 
-    open.append(step.open_fields().map(field => Conflict { record, field }))
+    open.append(step.open_fields().map(field => Place { record, field }))
   }
 
   open
