@@ -13,6 +13,7 @@ import ./refusal
 import ./roles { Publisher }
 import ./staging
 import ./state { database, Staged, State }
+import ./versions { Versions }
 
 pub fn add_routes(edit router: http.Router<Text>) {
   // A request can be as large as a plan.
@@ -86,12 +87,6 @@ fn steps_for(state: State, named: [Seen], choices: Map<Place, Side>) -> Steps {
   steps
 }
 
-fn copy_of(state: State, id: LiveId) -> StagingId {
-  claim every other: StagingId { (result == other) == state.are_counterparts(other, id) }
-
-  state.staging_id_of(id) else panic("a live record has no copy in staging")
-}
-
 spec fn is_as_seen(state: State, seen: Seen) -> Bool {
   state.production.row(seen.live_id)?.version == seen.live_version and every id: StagingId {
     if state.are_counterparts(id, seen.live_id) {
@@ -106,19 +101,12 @@ fn check_versions(state: State, named: [Seen]) {
   missing = named.map(seen => seen.live_id).filter(id => not state.is_live(id))
   refusal.if_any(missing, :no_such_record, message: "a named record isn't live")
 
-  var changed = List<Text>()
-  for at, seen in named {
-    invariant changed.is_empty() == every done in 0..at { is_as_seen(state, named[done]) }
-
-    staging_id = copy_of(state, seen.live_id)
-    if state.staging.read(staging_id, record => record.version) != seen.staging_version {
-      changed.push(Text(staging_id))
-    }
-
-    if state.production.read(seen.live_id, record => record.version) != seen.live_version {
-      changed.push(Text(seen.live_id))
-    }
-  }
+  changed = versions.changed(state, named.map(seen => Versions {
+    staging_id: state.copy_of(seen.live_id),
+    staging_version: seen.staging_version,
+    live_id: seen.live_id,
+    live_version: seen.live_version,
+  }))
 
   refusal.if_any(changed, :stale, message: "records have changed, so read the differences again")
 }
@@ -140,7 +128,7 @@ fn compare(state: State, named: [Seen]) -> Steps {
       steps.has(id) == any done in 0..at { named[done].live_id == id }
     }
 
-    (id, step) = gather.step_for(state, copy_of(state, seen.live_id), is_selected: true)
+    (id, step) = gather.step_for(state, state.copy_of(seen.live_id), is_selected: true)
     size += step.size()
     gather.check_limits(named.size, size)
     steps[id] = step

@@ -7,6 +7,7 @@ import ./refusal
 import ./scope
 import ./state { State }
 import ./undoing
+import ./versions { Versions }
 
 spec fn is_as_prepared(state: State, id: LiveId, step: Step) -> Bool {
   state.staging.row(step.staging_id)?.version == step.staged_version
@@ -17,18 +18,12 @@ spec fn is_as_prepared(state: State, id: LiveId, step: Step) -> Bool {
 pub fn changed_since(state: State, steps: Steps) -> List<Text> {
   claim result.is_empty() == every id, step in steps { is_as_prepared(state, id, step) }
 
-  var changed = List<Text>()
-  for id, step in steps {
-    if state.staging.read(step.staging_id, record => record.version) != step.staged_version {
-      changed.push(Text(step.staging_id))
-    }
-
-    if (state.production.read(id, record => record.version) else 0) != step.before.version {
-      changed.push(Text(id))
-    }
-  }
-
-  changed
+  versions.changed(state, steps.map((id, step) => Versions {
+    staging_id: step.staging_id,
+    staging_version: step.staged_version,
+    live_id: id,
+    live_version: step.before.version,
+  }))
 }
 
 // Each link that the plan writes leads to a record that's live, or that the plan makes live.

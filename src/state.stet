@@ -100,6 +100,13 @@ pub fn State.staging_id_of(self, id: LiveId) -> StagingId? {
   ids.first()
 }
 
+// Returns the staging id of a record that's live, whose copy can't be deleted.
+pub fn State.copy_of(self, id: LiveId) -> StagingId {
+  claim every other: StagingId { (result == other) == @are_counterparts(other, id) }
+
+  @staging_id_of(id) else panic("a live record has no copy in staging")
+}
+
 pub spec fn State.are_counterparts(self, staging_id: StagingId, live_id: LiveId) -> Bool {
   @staging.row(staging_id)?.live_id == live_id
 }
@@ -124,9 +131,7 @@ pub fn State.with_live_ids(self, fields: Fields<StagingId>) -> Fields<LiveId> {
 pub fn State.with_staging_ids(self, fields: Fields<LiveId>) -> Fields<StagingId> {
   claim content.is_translation(fields, result, (source, made) => @are_counterparts(made, source))
 
-  content.translated(fields, target => {
-    @staging_id_of(target) else panic("a live record has no copy in staging")
-  })
+  content.translated(fields, target => @copy_of(target))
 }
 
 pub fn State.steps_of(self, plan_id: Str) -> Steps {
