@@ -16,10 +16,7 @@ import ./state { database, Staged, State }
 import ./versions { Versions }
 
 pub fn add_routes(edit router: http.Router<Text>) {
-  // A request can be as large as a plan.
-  router.with(http.Options { cpu: 10s, memory: 1 << 30 }, group => {
-    group.write("POST /copy-back", copy_back)
-  })
+  router.with(gather.plan_sized, group => group.write("POST /copy-back", copy_back))
 }
 
 // A record, with the versions at which the publisher saw it.
@@ -128,7 +125,7 @@ fn compare(state: State, named: [Seen]) -> Steps {
       steps.has(id) == any done in 0..at { named[done].live_id == id }
     }
 
-    (id, step) = gather.step_for(state, state.copy_of(seen.live_id), is_selected: true)
+    (id, step) = gather.step_for(state, state.copy_of(seen.live_id))
     size += step.size()
     gather.check_limits(named.size, size)
     steps[id] = step

@@ -1,5 +1,6 @@
 // Makes a plan's steps, from the selected records and the missing ones that they need.
 import error
+import server/http
 import ./content { LiveId, StagingId }
 import ./live { Live }
 import ./plan { Step, Steps }
@@ -10,6 +11,10 @@ import ./state { State }
 // A plan is applied in one change, and other writers wait for that.
 const max_steps = 5_000
 const max_plan_size = 20_000_000
+
+// The options for a route that works on that much. The largest plan takes about half a second, and
+// is too near the usual limit on memory.
+pub const plan_sized = http.Options { cpu: 10s, memory: 1 << 30 }
 
 // The step has the record as it is now in both environments, and nothing has been chosen.
 pub spec fn is_snapshot(state: State, id: LiveId, step: Step) -> Bool {
@@ -153,7 +158,8 @@ fn add_new(ids: [StagingId], edit found: Set<StagingId>, edit waiting: List<Stag
   }
 }
 
-pub fn step_for(state: State, id: StagingId, is_selected: Bool) -> (LiveId, Step) {
+// Only a plan has a selection, so a copy-back leaves `is_selected` out.
+pub fn step_for(state: State, id: StagingId, is_selected: Bool = false) -> (LiveId, Step) {
   claim is_snapshot(state, result.0, result.1) and state.are_counterparts(id, result.0)
   claim result.1.staging_id == id and result.1.is_selected == is_selected
 

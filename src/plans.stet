@@ -19,8 +19,7 @@ import ./state { database, State }
 pub fn add_routes(edit router: http.Router<Text>) {
   router.read("GET /plans", list)
 
-  // The largest plan takes about half a second, and is too near the usual limit on memory.
-  router.with(http.Options { cpu: 10s, memory: 1 << 30 }, group => {
+  router.with(gather.plan_sized, group => {
     group.read("GET /plans/:id", show)
     group.write("POST /plans", prepare)
     group.write("DELETE /plans/:id", discard)
