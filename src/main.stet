@@ -1,6 +1,7 @@
 // Promotes content from staging to production. NOTES.md lists the rules that must always hold.
 
 import cores
+import error
 import settings
 import system
 import server/auth
@@ -15,6 +16,7 @@ import ./differences
 import ./plans
 import ./production
 import ./refusal
+import ./reversal
 import ./roles { Role }
 import ./staging
 import ./state { database }
@@ -24,6 +26,7 @@ fn add_routes(edit router: http.Router<Text>) {
   staging.add_routes(edit router)
   production.add_routes(edit router)
   plans.add_routes(edit router)
+  reversal.add_routes(edit router)
   differences.add_routes(edit router)
   copy_back.add_routes(edit router)
   router.health("/healthz", () => true)
@@ -31,6 +34,10 @@ fn add_routes(edit router: http.Router<Text>) {
 
 fn sign_in(request: http.SignInRequest) -> auth.SignIn<Text> {
   members.identify_caller(request, database.members())
+}
+
+fn respond_to_failure(request: http.Request, failure: error.Error) -> http.Response {
+  refusal.respond(request, reversal.out_of_memory(request, failure) else failure)
 }
 
 // HOSTS lists the names that the server answers to, and DATA is the folder for its data.
@@ -45,12 +52,9 @@ fn main() {
     logged_params: ["id"],  // The log shows each write's :id, so it mustn't be a secret.
   }
 
-  // A reversal is one change of any size. The other routes have limits of their own.
-  store_options = saved_state.Options { max_change_bytes: system.no_limit }
-
   // Check the settings first, since opening the data may upgrade it, and that can't be undone.
   http_config.validate(host)
-  with saved_state.Store = saved_state_disk.open(database, store_options) {
+  with saved_state.Store = saved_state_disk.open(database, reversal.store_options) {
     accounts.add_admin_from_env()
     cores.each(config.core_count(port), _ => {
       http.serve(
@@ -58,7 +62,7 @@ fn main() {
         port,
         http_config,
         sign_in,
-        refusal.respond,
+        respond_to_failure,
         add_routes,
         store: database.upkeep(),
       )

@@ -1,7 +1,6 @@
-// The routes for plans.
+// The routes for plans, apart from the one in reversal.stet.
 import error
 import json { Json }
-import system
 import server/http { Created, Reply, Request, Response }
 import server/saved_state { Tx }
 import server/verbs { Verbs }
@@ -27,11 +26,6 @@ pub fn add_routes(edit router: http.Router<Text>) {
     group.write("POST /plans/:id/resolve", resolve)
     group.write("POST /plans/:id/apply", apply)
   })
-
-  // A plan's records may have grown to any size since it was applied. With a `time_limit`, `cpu`
-  // only limits how long the request goes without giving others a turn.
-  unlimited = http.Options { cpu: 60s, memory: system.no_limit, time_limit: forever }
-  router.with(unlimited, group => group.write("POST /plans/:id/reverse", reverse_plan))
 }
 
 data PlansView is Json { plans: List<Summary>, next: Text? }
@@ -49,7 +43,7 @@ fn show(_: Editor, request: Request, id: Str) -> PlanView {
   database.read(request, state => plan_view.of(state, id))
 }
 
-fn stamp(tx: Tx) -> Stamp {
+pub fn stamp(tx: Tx) -> Stamp {
   member = tx.members.get(tx.user_id) else panic("a change by someone who isn't a member")
   Stamp { member_id: member.id, name: member.name, at: tx.now }
 }
@@ -146,22 +140,5 @@ fn apply(publisher: Publisher, request: Request, id: Str, expected: Expected) ->
     applied = Plan { ..header, progress: :applied(stamp(tx)) }
     state.plans.put(id, applied)
     http.json_of(200, plan_view.summary(id, applied))
-  })
-}
-
-fn reverse_plan(publisher: Publisher, request: Request, id: Str) -> Response {
-  database.write(request, publisher.caller, (state, tx) => {
-    header = error.found(state.plans.get(id))
-    applied = match header.progress {
-      :applied(applied) => applied
-      :prepared => fail error.conflict("the plan hasn't been applied", code: "not_applied")
-      :reversed(_, _) =>
-        fail error.conflict("the plan has already been reversed", code: "already_reversed")
-    }
-
-    promotion.reverse_plan(edit state, id, state.steps_of(id))
-    reversed = Plan { ..header, progress: :reversed(applied, stamp(tx)) }
-    state.plans.put(id, reversed)
-    http.json_of(200, plan_view.summary(id, reversed))
   })
 }

@@ -25,23 +25,12 @@ pub fn if_any<Id: Key + Copy + Shown>(records: [Id], reason: Reason, message: Li
 
 data RefusalView is Json { error: Text, message: Text, records: List<Text> }
 
-// Makes the response for every failure. The library's may have sentences too, which it fills in.
+// Makes the response for a failure. The library's may have sentences too, which it fills in.
 pub fn respond(request: Request, failure: error.Error) -> Response {
   code = failure.client_code()
   if Reason.from_name(code) is not none and failure.sentence() is some((message, named)) {
     view = RefusalView { error: code, message, records: named.map(pair => pair.1) }
     return http.json(failure.status, json.encode(view))
-  }
-
-  // The library says 503 if memory runs out and most of it is in use elsewhere, as by the store.
-  if request.route() == "/plans/:id/reverse"
-      and failure.cause is :no_memory
-      and failure.had_no_effect() {
-    full = error.with_client_message(
-      error.new(507, code: "memory"),
-      "memory has no room for the reversal, so nothing was changed",
-    )
-    return http.coded_errors(request, full)
   }
 
   http.coded_errors(request, failure)
