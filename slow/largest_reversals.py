@@ -3,28 +3,26 @@
 
 It takes about ten minutes, on a machine with 24 GB. Run it in an empty folder, with PROGRAM and PORT set.
 """
-import shutil
 import sys
 from pathlib import Path
 
 sys.path.insert(0, str(Path(__file__).resolve().parent.parent / "test"))
-from harness import Server
-from large_reversals import most_fields, reverse_grown
+from growth import MOST_FIELDS, reverse_grown
+from harness import MAX_RECORDS, Server, run_cases
 
 
-def longest_texts(server, count):
-    reverse_grown(server, count, {"terms": "x" * 499_000})
+def longest_texts(server):
+    reverse_grown(server, MAX_RECORDS, {"terms": "x" * 499_000})
 
 
-def most_links(server, count):
-    targets = server.stage(4_900)
-    server.promote(targets)
-    reverse_grown(server, count, {"items": [{"link": target["live_id"]} for target in targets]})
+def most_fields(server):
+    reverse_grown(server, MAX_RECORDS, MOST_FIELDS)
+
+
+def most_links(server):
+    links = [{"link": target["live_id"]} for target in server.promoted(4_900)]
+    reverse_grown(server, MAX_RECORDS, {"items": links})
 
 
 Server.patience = 600
-for case in [longest_texts, most_fields, most_links]:
-    print(case.__name__, flush=True)
-    with Server(case.__name__) as running:
-        case(running, 5_000)
-    shutil.rmtree(case.__name__)
+run_cases(longest_texts, most_fields, most_links)

@@ -1,12 +1,19 @@
-"""Starts the built server for the scripts in this folder, and calls it as its admin."""
+"""Starts the built server for the scripts in this folder and in slow/, and calls it as its admin."""
 import http.client
 import json
 import os
+import shutil
 import subprocess
 import time
 from concurrent.futures import ThreadPoolExecutor
 
 PASSWORD = "a long password"
+
+# The server's limits. The first two are for a plan or a copy-back.
+MAX_RECORDS = 5_000
+MAX_PLAN_SIZE = 20_000_000
+MAX_RECORD_SIZE = 500_000
+OVERHEAD = 100  # what each field, and each item of a list, adds to a size
 
 
 class Server:
@@ -82,6 +89,12 @@ class Server:
         self.call("POST", f"{path}/apply")
         return path
 
+    def promoted(self, count, **fields):
+        """Stages and promotes new pages, and returns them."""
+        pages = self.stage(count, **fields)
+        self.promote(pages)
+        return pages
+
     def live_fields(self, live_id):
         return self.call("GET", f"/production/records/{live_id}")["fields"]
 
@@ -95,6 +108,15 @@ class Server:
 
     def production(self):
         return {record["id"]: record["fields"] for record in self.listed("/production/records")}
+
+
+def run_cases(*cases, **settings):
+    """Gives each case a server with new data, which is removed if the case passes."""
+    for case in cases:
+        print(case.__name__, flush=True)
+        with Server(case.__name__, **settings) as server:
+            case(server)
+        shutil.rmtree(case.__name__)
 
 
 def in_parallel(work, items):

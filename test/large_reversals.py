@@ -2,42 +2,8 @@
 """Reverses plans whose records have grown since, far past the limit on a plan's size."""
 import random
 
-from harness import Server
-
-
-def mispriced(server, count):
-    """Returns pages that were promoted at 100 and then at 1, and the second plan's path."""
-    pages = server.stage(count, price=100)
-    server.promote(pages)
-    server.patch("staging", {page["id"]: {"price": 1} for page in pages})
-    return pages, server.promote(pages)
-
-
-def grow(server, pages, fields):
-    server.patch("production", {page["live_id"]: fields for page in pages})
-
-
-def copy_back(server, pages, at_once):
-    """Each page has had just one emergency edit since `mispriced`."""
-    seen = [{"live_id": page["live_id"], "live_version": 3, "staging_version": 2} for page in pages]
-    for at in range(0, len(seen), at_once):
-        server.call("POST", "/copy-back", {"records": seen[at : at + at_once]})
-
-
-def expect_live(server, pages, fields):
-    for page in pages:
-        assert server.live_fields(page["live_id"]) == fields
-
-
-def reverse_grown(server, count, fields, copied_at_once=None):
-    pages, plan = mispriced(server, count)
-    grow(server, pages, fields)
-    if copied_at_once:
-        copy_back(server, pages, copied_at_once)
-    server.timed("POST", f"{plan}/reverse")
-    expect_live(server, pages, dict(fields, price=100))
-    server.restart()
-    expect_live(server, pages, dict(fields, price=100))
+from growth import MOST_FIELDS, expect_live, grown, reverse_grown
+from harness import run_cases
 
 
 def copied_back(server):
@@ -48,16 +14,15 @@ def largest_records(server):
     reverse_grown(server, 150, {"terms": "x" * 490_000})
 
 
-def most_fields(server, count=300):
-    reverse_grown(server, count, {f"{n:0100}": 1 for n in range(2_450)})
+def most_fields(server):
+    reverse_grown(server, 300, MOST_FIELDS)
 
 
 def any_memory(server):
     """However little memory there is, a reversal is done whole, or gets 507 and changes nothing."""
     rng = random.Random(1)
     fields = {"terms": "x" * rng.randint(400_000, 490_000)}
-    pages, plan = mispriced(server, rng.randint(170, 200))
-    grow(server, pages, fields)
+    pages, plan = grown(server, rng.randint(170, 200), fields)
 
     megabytes, refusals = 144, 0
     while True:
@@ -76,8 +41,4 @@ def any_memory(server):
     expect_live(server, pages, dict(fields, price=100))
 
 
-if __name__ == "__main__":
-    for case in [copied_back, largest_records, most_fields, any_memory]:
-        print(case.__name__, flush=True)
-        with Server(case.__name__) as running:
-            case(running)
+run_cases(copied_back, largest_records, most_fields, any_memory)

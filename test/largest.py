@@ -1,8 +1,6 @@
 #!/usr/bin/env python3
 """Runs the largest plans that the limits allow through the built server, and kills it midway."""
-from harness import Server
-
-MAX_RECORDS, MAX_PLAN_SIZE, OVERHEAD = 5_000, 20_000_000, 100
+from harness import MAX_PLAN_SIZE, MAX_RECORDS, OVERHEAD, run_cases
 
 
 def circle(server, count, fields_for):
@@ -25,8 +23,7 @@ def circle(server, count, fields_for):
     assert server.timed("POST", f"{path}/refresh", status=201)["records"] == plan["records"]
     server.timed("GET", path)
     server.timed("POST", f"{path}/apply")
-    server.kill()
-    server.start()
+    server.restart()
     assert server.production() == site("live_id")
     server.timed("POST", f"{path}/reverse")
     assert server.production() == {}
@@ -61,9 +58,8 @@ def largest_records(server):
 
 def most_conflicts(server):
     names = [f"{n:04}" for n in range(4_800)]
-    pages = server.stage(MAX_PLAN_SIZE // (2 * len(names) * (OVERHEAD + 4)))
+    pages = server.promoted(MAX_PLAN_SIZE // (2 * len(names) * (OVERHEAD + 4)))
     selection = {"records": [page["id"] for page in pages]}
-    server.call("POST", f"/plans/{server.call('POST', '/plans', selection, 201)['id']}/apply")
     server.patch("staging", {page["id"]: dict.fromkeys(names, 1) for page in pages})
     server.patch("production", {page["live_id"]: dict.fromkeys(names, 2) for page in pages})
     before = server.production()
@@ -85,8 +81,7 @@ def most_conflicts(server):
 
 def most_resolved_records(server):
     """A plan with a choice for each record goes stale, and is refreshed after a restart."""
-    pages = server.stage(MAX_RECORDS, phone="111")
-    server.promote(pages)
+    pages = server.promoted(MAX_RECORDS, phone="111")
     server.patch("staging", {page["id"]: {"phone": "222"} for page in pages})
     server.patch("production", {page["live_id"]: {"phone": "999"} for page in pages})
     path = server.prepare(pages)
@@ -94,8 +89,7 @@ def most_resolved_records(server):
     server.call("POST", f"{path}/resolve", {"resolutions": choices})
     server.patch("staging", {pages[0]["id"]: {"title": "New"}})
 
-    server.kill()
-    server.start()
+    server.restart()
     plan = server.timed("POST", f"{path}/refresh", status=201)
     assert (len(plan["records"]), plan["conflicts"]) == (MAX_RECORDS, [])
     server.timed("POST", f"/plans/{plan['id']}/apply")
@@ -140,10 +134,7 @@ def largest_targets(server):
     assert not slower, slower
 
 
-for case in [
+run_cases(
     most_records, most_links, largest_menus, largest_records, most_conflicts, most_resolved_records,
     largest_targets,
-]:
-    print(case.__name__, flush=True)
-    with Server(case.__name__) as running:
-        case(running)
+)

@@ -3,9 +3,7 @@
 import time
 from concurrent.futures import ThreadPoolExecutor
 
-from harness import Server
-
-MAX_RECORDS, MAX_TOTAL_SIZE, OVERHEAD = 5_000, 20_000_000, 100
+from harness import MAX_PLAN_SIZE, MAX_RECORD_SIZE, MAX_RECORDS, OVERHEAD, run_cases
 
 
 def beside_edits(server, name, work):
@@ -51,17 +49,10 @@ def copy_all_back(server, pages, settled, resolutions=()):
     reply = beside_edits(server, "copying back", lambda: server.call("POST", "/copy-back", body))
     assert (len(reply["settled"]), reply["conflicts"]) == (settled, [])
 
-    server.kill()
-    server.start()
+    server.restart()
     assert differing_pages(server) == []
     after = server.production()
     assert all(after[id] == before[id] for id in before)
-
-
-def promoted(server, count, **fields):
-    pages = server.stage(count, **fields)
-    server.promote(pages)
-    return pages
 
 
 def most_records(server):
@@ -75,21 +66,21 @@ def most_records(server):
 
 def largest_records(server):
     """Each is then saved three times over, which is the most that a copy-back can write."""
-    pages = promoted(server, 40)
+    pages = server.promoted(40)
     server.patch("production", {page["live_id"]: {"a": "x" * 499_899} for page in pages})
     copy_all_back(server, pages, 40)
 
 
 def most_fields(server):
     for length in [4, 100]:
-        names = [f"{n:0{length}}" for n in range(500_000 // (OVERHEAD + length))]
-        pages = promoted(server, 40)
+        names = [f"{n:0{length}}" for n in range(MAX_RECORD_SIZE // (OVERHEAD + length))]
+        pages = server.promoted(40)
         server.patch("production", {page["live_id"]: dict.fromkeys(names, 1) for page in pages})
         copy_all_back(server, pages, 40 * len(names))
 
 
 def most_links(server):
-    targets, menus = promoted(server, 4_998), promoted(server, 40)
+    targets, menus = server.promoted(4_998), server.promoted(40)
     items = [{"link": target["live_id"]} for target in targets]
     server.patch("production", {menu["live_id"]: {"items": items} for menu in menus})
     copy_all_back(server, menus, 40)
@@ -100,14 +91,11 @@ def most_links(server):
 def most_choices(server):
     """The same choices come again and again, for long lists that differ only at their ends."""
     ending = lambda last: {"items": ["x"] * 4_900 + [last]}
-    menus = promoted(server, MAX_TOTAL_SIZE // 1_500_000, **ending("a"))
+    menus = server.promoted(MAX_PLAN_SIZE // 1_500_000, **ending("a"))
     server.patch("staging", {menu["id"]: ending("b") for menu in menus})
     server.patch("production", {menu["live_id"]: ending("c") for menu in menus})
     choices = [{"record": menu["live_id"], "field": "items", "choice": "production"} for menu in menus]
     copy_all_back(server, menus, len(menus), choices * 800)
 
 
-for case in [most_records, largest_records, most_fields, most_links, most_choices]:
-    print(case.__name__, flush=True)
-    with Server(case.__name__) as running:
-        case(running)
+run_cases(most_records, largest_records, most_fields, most_links, most_choices)

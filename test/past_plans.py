@@ -3,7 +3,7 @@
 import random
 from collections import Counter
 
-from harness import Server
+from harness import run_cases
 
 SMALL_MEMORY = 96 << 20
 
@@ -18,8 +18,7 @@ def nightly(server):
         plans.append(server.promote(pages))
     assert server.live_fields(first)["price"] == 60
 
-    server.kill()
-    server.start()
+    server.restart()
     earliest, seventh = (server.call("GET", plans[night]) for night in [0, 7])
     assert earliest["status"] == "applied"
     assert Counter(record["action"] for record in earliest["records"]) == {"create": 1_000}
@@ -46,8 +45,7 @@ def nightly(server):
 def any_fate(server):
     """Plans that are left in any one state hold more than all of memory, and none is lost."""
     rng = random.Random(1)
-    pages = server.stage(40)
-    server.promote(pages)
+    pages = server.promoted(40)
 
     def rewrite(environment, key, chosen):
         """Gives each page a body like no other, so that plans can't share it."""
@@ -73,8 +71,7 @@ def any_fate(server):
                 server.call("POST", f"{path}/reverse")
             shown[path] = hash_of_records(server, path)
 
-    server.kill()
-    server.start()
+    server.restart()
     assert {path: hash_of_records(server, path) for path in shown} == shown
 
 
@@ -82,7 +79,5 @@ def hash_of_records(server, plan_path):
     return hash(str(server.call("GET", plan_path)["records"]))
 
 
-for case, memory in [(nightly, 256 << 20), (any_fate, SMALL_MEMORY)]:
-    print(case.__name__, flush=True)
-    with Server(case.__name__, STET_MEMORY=f"{memory >> 20}M") as running:
-        case(running)
+run_cases(nightly, STET_MEMORY="256M")
+run_cases(any_fate, STET_MEMORY=f"{SMALL_MEMORY >> 20}M")
