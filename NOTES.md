@@ -89,10 +89,10 @@
 - A field's choice carries over only if the baseline and the losing side's value are what the old plan
   showed, even if they were changed and changed back. The chosen side's value may differ. So a choice
   that an applied plan has used holds again once that's reversed.
-- A plan keeps the choices that it was saved with, even if an earlier release carried them over.
+- A plan keeps the choices that it was saved with, even if release 4 carried them over.
 - A choice to keep a record down always carries over.
 - A choice to bring a record back carries over unless the record has been taken down again. A
-  reversal isn't a takedown. If a release without refreshing took the record down, any two changes to
+  reversal isn't a takedown. If release 1, 2 or 3 took the record down, any two changes to
   it in production since the old plan count as one, since that release didn't save when it happened.
 - A refresh is refused with 404, and then as `already_applied`, `no_such_record` and `too_large`.
 
@@ -118,7 +118,7 @@
 - An admin who was added with `ADMIN_NAME` may remove or demote any other admin, except one added that
   way later. Any other attempt on an admin gets 403 `outranked`, even giving them the role `admin`.
 - One who's demoted and made an admin again is an ordinary admin. So is one that `ADMIN_NAME` added
-  in a release where no admin could be removed.
+  before release 5.
 - A query parameter that a route doesn't take is ignored, even a misspelt `?version=`.
 - A record's size is the bytes of its names, texts and labels, plus 100 for each field and each item
   of a list. An edit can't take it over 500,000. A field's name has up to 100 bytes, and a request's

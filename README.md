@@ -49,8 +49,8 @@ api GET /production/records/$live    # The title is "Hello" again.
    It takes effect from their next request, even if they're logged in.
 
 An admin who was added with `ADMIN_NAME` can do steps 2 and 3 to any other admin, except one who was
-added that way later. That needs no restart. But one who was added by a release in which no admin
-could be removed is an ordinary admin.
+added that way later. That needs no restart. But one who was added before release 5
+is an ordinary admin.
 
 ## Memory and disk
 
@@ -79,13 +79,22 @@ records.
 A live record also keeps the name of each field that was settled by copying back, even a removed one,
 until a plan promotes that field. Plans hold those names too, and they don't count toward any size.
 
-**Copy the stopped server's `DATA` before you upgrade** from an earlier release. One without
-refreshing may refuse the data that this one saves, and one in which no admin could be removed can't
-list or log in an admin that this one adds with `ADMIN_NAME`.
+## Releases and upgrades
 
-**If your data is from a release that kept plans in memory,** the first start moves them to disk.
-Give that start as much memory as the old release needed. Copy the stopped server's `DATA` first,
-since the old release can't open it afterward.
+Your release is the last one here whose commit is in the `git log` of the source that you built.
+
+| Release | Commit | What it added |
+|-|-|-|
+| 1 | 721506d | Promoting and reversing, with plans kept in memory |
+| 2 | d9225e7 | Plans kept on disk |
+| 3 | 3d900bd | `GET /differences` and `POST /copy-back` |
+| 4 | 3bbc426 | `POST /plans/:id/refresh` |
+| 5 (this one) | 27b3fd6 | Removing an admin, and reversals of any size |
+
+Copy the stopped server's `DATA` before you upgrade, in case you have to go back. Release 1 can't
+open the upgraded data, and releases 2 and 3 may refuse it. No release before 5 can list or log in an
+admin whom this one adds with `ADMIN_NAME`. The first start on release 1's data moves its plans to
+disk, so give that start as much memory as release 1 needed.
 
 ## The API
 
@@ -170,8 +179,8 @@ The proofs compare values, so they can't see an edit that was made and then chan
     change, on either side, is given up without a new choice.
   - A choice to keep a record down is kept. One to bring it back is kept just if it hasn't been taken
     down again.
-  - Recording when a record was taken down is only tested. NOTES.md has the rule for takedowns by an
-    earlier release.
+  - Recording when a record was taken down is only tested. NOTES.md has the rule for takedowns before
+    release 4.
 - **Showing.** Each of a plan's records is shown once, with the action that applying it would take,
   and the true values of each field that would change. Its open conflicts are just those without a
   choice, in the records that could go live. Which ids it lists as `stale` is only tested.
@@ -240,11 +249,11 @@ copy-back is carried out whole or not at all.
 - src/main.tests races publishers against each other, crashes the server and fails its disk while it
   copies back or prepares, refreshes, discards, applies and reverses a plan, and tries each route as
   each role.
-- src/upgrade.tests starts on data from a release that kept plans in memory, with crashes and disk
+- src/upgrade.tests starts on data from release 1, with crashes and disk
   faults, and compares each plan with that release's reply. It also goes on working with them, and
-  with a correction that a later release saved.
+  with a correction that release 4 saved.
 - src/accounts.tests takes random teams through restarts, changes of role and removals, and then has a
-  new admin shut them all out. test/old_admins.py does that to an earlier release's admins.
+  new admin shut them all out. test/release_4_admins.py does that to release 4's admins.
 - test/large_reversals.py reverses plans whose records have grown, and under too little memory.
   slow/largest_reversals.py does it for 5,000 of the largest records, and isn't run with the others.
 - test/past_plans.py gives the built server more plans, in each state, than its memory could hold.

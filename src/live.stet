@@ -34,7 +34,7 @@ pub fn Live.is_settled(self, name: FieldName) -> Bool {
 }
 
 // Says whether a record that was down at that version has come back and been taken down again.
-// Earlier releases didn't save a takedown's version, but coming back and going down take one each.
+// Releases 1 to 3 didn't save a takedown's version, but coming back and going down take one each.
 pub fn Live.was_taken_down_again(self, since: Int) -> Bool {
   if @takedown_version is some(latest) { latest > since } else { @version - since >= 2 }
 }

@@ -264,12 +264,12 @@ test "reversals don't spoil a choice to bring a record back" {
   })
 }
 
-// Says whether a record that an earlier release took down, at version 2, has gone down again.
-fn old_record_went_down_again(version: Int) -> Bool {
+// Says whether a record that release 1, 2 or 3 took down, at version 2, has gone down again.
+fn went_down_again(version: Int) -> Bool {
   Live { ..live.never_published(:page), version, status: :taken_down }.was_taken_down_again(2)
 }
 
-expect [2, 3, 4].map(version => old_record_went_down_again(version)) == [false, false, true]
+expect [2, 3, 4].map(version => went_down_again(version)) == [false, false, true]
 
 test "a choice that was already used doesn't overwrite a second emergency edit" {
   with_server(() => {

@@ -1,12 +1,12 @@
 #!/usr/bin/env python3
-"""Shuts out the admins that an earlier release saved. A scene can't check their real passwords."""
+"""Shuts out the admins that release 4 saved. A scene can't check their real passwords."""
 import shutil
 from pathlib import Path
 
 from harness import Server
 
-# That release was started with ADMIN_NAME=al, who added the admin bo.
-shutil.copytree(Path(__file__).parent / "data_0006", "data")
+# Release 4 was started with ADMIN_NAME=al, who added the admin bo.
+shutil.copytree(Path(__file__).parent / "release_4" / "data", "data")
 
 
 def log_in(server, name, status=200):
