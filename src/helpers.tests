@@ -127,10 +127,17 @@ pub fn promoted_page(publisher: TestClient, fields: Str) -> (Text, Text) {
   (live_id(publisher, staged), staged)
 }
 
-// Promotes a page whose title is then "Welcome" in staging and "Hello" in production. Returns its
-// live id and its staging id.
-pub fn page_in_conflict(publisher: TestClient) -> (Text, Text) {
-  (page, staged) = promoted_page(publisher, `{"title":"Hi"}`)
+// Returns the live id and the staging id of a page whose title was "Hi", and is now "Welcome" in
+// staging and "Hello" in production. One that isn't promoted is made in production. That takes
+// fewer requests, so a race gets to try more orders.
+pub fn page_in_conflict(publisher: TestClient, is_promoted: Bool = true) -> (Text, Text) {
+  fields = `{"title":"Hi"}`
+  (page, staged) = if is_promoted {
+    promoted_page(publisher, fields)
+  } else {
+    add_live(publisher, fields)
+  }
+
   set(publisher, staged, `{"title":"Welcome"}`)
   set(publisher, page, `{"title":"Hello"}`)
   (page, staged)
@@ -149,9 +156,10 @@ pub fn choose(client: TestClient, plan: Str, record: Str, name: Str?, side: Str)
 
 // Prepares a plan of one record, chooses a side for a field or its takedown, and returns its path.
 pub fn plan_choosing(publisher: TestClient, staged: Text, name: Str?, side: Str) -> Text {
-  plan = prepare(publisher, [staged])
-  expect choose(publisher, plan, live_id(publisher, staged), name, side).status() == 200
-  plan
+  made = plan_for(publisher, [staged])
+  at = column(made, "staging_id").find(staged) else panic("the plan lacks its selected record")
+  expect choose(publisher, plan_path(made), column(made, "live_id")[at], name, side).status() == 200
+  plan_path(made)
 }
 
 // Promotes a record that was taken down, and returns the plan's path.

@@ -53,7 +53,7 @@ test "an emergency edit that races with a promotion or a reversal is never lost"
 test "a choice that races with applying a plan is either refused or stops it" {
   with_server(() => {
     (pat, sam) = (add_member("pat", :publisher), add_member("sam", :publisher))
-    (page, staged) = page_in_conflict(pat)
+    (page, staged) = page_in_conflict(pat, is_promoted: false)
     plan = prepare(pat, [staged])
     seen = choose(pat, plan, page, "title", "production").int_at("version")
     statuses = simulate(only: [], () => tasks.map_index(2, i => {
@@ -68,7 +68,7 @@ test "a choice that races with applying a plan is either refused or stops it" {
 test "an emergency edit that races with refreshing and applying a plan is never lost" {
   with_server(() => {
     (pat, sam) = (add_member("pat", :publisher), add_member("sam", :publisher))
-    (page, staged) = page_in_conflict(pat)
+    (page, staged) = page_in_conflict(pat, is_promoted: false)
     plan = plan_choosing(pat, staged, "title", "staging")
     statuses = simulate(only: [], () => tasks.map_index(3, i => {
       if i == 0 { return patch(sam, page, `{"title":"Recall"}`).status() }
@@ -76,21 +76,21 @@ test "an emergency edit that races with refreshing and applying a plan is never 
     }))
 
     expect statuses[0] == 200 and fields_of(pat, page) == `{"title":"Recall"}`
-    expect pat.get("/plans").int_at("plans.size") == 4
+    expect pat.get("/plans").int_at("plans.size") == 3
   })
 }
 
 test "a plan that's refreshed as it's discarded gives all of its choices, or no plan" {
   with_server(() => {
     (pat, sam) = (add_member("pat", :publisher), add_member("sam", :publisher))
-    (_, staged) = page_in_conflict(pat)
+    (_, staged) = page_in_conflict(pat, is_promoted: false)
     plan = plan_choosing(pat, staged, "title", "staging")
     replies = simulate(only: [], () => tasks.map_index(2, i => {
       if i == 0 { sam.delete(plan) } else { refresh(pat, plan) }
     }))
 
     expect replies[0].status() == 204
-    expect (replies[1].status(), pat.get("/plans").int_at("plans.size")) is (201, 2) | (404, 1)
+    expect (replies[1].status(), pat.get("/plans").int_at("plans.size")) is (201, 1) | (404, 0)
     if replies[1].status() == 201 {
       expect pat.get(plan_path(replies[1])).text_at("records.0.fields.0.choice") == "staging"
     }
@@ -236,7 +236,7 @@ test "whatever fails, a plan is prepared and discarded along with all of its rec
 test "whatever fails, a plan is refreshed along with its choices, and only once for a key" {
   with_server(() => {
     pat = add_member("pat", :publisher)
-    (_, staged) = page_in_conflict(pat)
+    (_, staged) = page_in_conflict(pat, is_promoted: false)
     plan = plan_choosing(pat, staged, "title", "staging")
     (before, refresher) = (pat.get(plan).body, pat.with_header("idempotency-key", "f"))
     reply = simulate(() => refresh(refresher, plan))
@@ -245,7 +245,7 @@ test "whatever fails, a plan is refreshed along with its choices, and only once 
     // A client that got no reply tries again.
     made = plan_path(refresh(refresher, plan))
     expect pat.get(made).text_at("records.0.fields.0.choice") == "staging"
-    expect pat.get("/plans").int_at("plans.size") == 3 and pat.get(plan).body == before
+    expect pat.get("/plans").int_at("plans.size") == 2 and pat.get(plan).body == before
   })
 }
 
